@@ -1,0 +1,34 @@
+// The nodes, and the messages that pass between them.
+import ./endorsements { Certificate, Endorsement }
+import ./record { Number, Party }
+
+// Simulated time, in ticks since the loan was signed.
+pub type Tick = Int
+
+pub type Node = museum(Party) | deputy(Size) | referee
+
+// Who takes part. Deputy i answers for the museum `deputies[i]`.
+pub data Roster { museums: Size, deputies: List<Party> }
+
+// What the referee tells the museums and their deputies.
+pub type Notice =
+  | standing(Number)  // A dispute is open, and this is the version to beat.
+  | closed(Number)    // The record has closed on this version.
+
+pub type Message =
+  | proposal(Endorsement)     // The proposer's endorsement, which asks for everyone else's.
+  | endorsement(Endorsement)  // An answer to a proposal.
+  | briefing(Certificate)     // A museum's latest version, for its deputy.
+  | filing(Certificate)       // A version for the referee, to open a dispute or to challenge.
+  | notice(Notice)
+
+// The network adds the sender, so a node can't pose as another.
+pub data Letter { to: Node, message: Message }
+
+// Returns the museums and then the deputies.
+pub fn Roster.members(self) -> List<Node> {
+  var members = List<Node>()
+  for party in 0..@museums { members.push(:museum(party)) }
+  for deputy in 0..@deputies.size { members.push(:deputy(deputy)) }
+  members
+}
