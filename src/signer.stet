@@ -1,0 +1,58 @@
+// An honest museum's only way to endorse. It keeps the seal where no other code can reach it.
+import ./endorsements { Certificate, Endorsement, Seal, endorsed_by_all }
+import ./record { Party, Version }
+
+pub unique type Signer {
+  seal: Seal,
+  pub readonly highest: Int = 0,  // The highest number endorsed so far, or 0 at first.
+  pub readonly history: ProofOnly<List<Version>> = proof_only([]),
+}
+  // It never endorses two different versions with one number.
+  claim every first in @history {
+    every second in @history { first.number != second.number or first == second }
+  }
+
+  claim every version in @history { version.number <= @highest }
+
+pub fn Signer.new(take seal: Seal) -> Signer {
+  claim result.party() == (old seal).party and result.highest == 0
+
+  Signer { seal }
+}
+
+pub fn Signer.party(self) -> Party { @seal.party }
+
+// Numbers only go up, so the highest one is all that has to be remembered.
+pub fn Signer.endorse(edit self, version: Version) -> Endorsement? {
+  claim (result is not none) == (version.number > old @highest)
+  claim if result is some(made) { made.party == @party() and made.version == version }
+  claim @history == if result is none { old @history } else { old @history + [version] }
+  claim @highest == max(old @highest, version.number) and @party() == (old self).party()
+
+  if version.number <= @highest { return none }
+  @highest = version.number
+  @history = proof_only(@history + [version])
+  @seal.endorse(version)
+}
+
+// Whether every endorsement in this signer's name is one that it really made.
+pub spec fn is_unforged(certificate: Certificate, signer: Signer) -> Bool {
+  every endorsement in certificate.endorsements {
+    if endorsement.party == signer.party() { signer.history.has(endorsement.version) }
+  }
+}
+
+// One honest museum is enough for the referee never to face two valid versions with one number,
+// whatever the others endorse.
+pub proof fn one_valid_version_per_number(
+  honest: Signer,
+  museums: Size,
+  first: Certificate,
+  second: Certificate,
+) {
+  require honest.party() < museums
+  require is_unforged(first, honest) and is_unforged(second, honest)
+  require endorsed_by_all(first, museums) and endorsed_by_all(second, museums)
+
+  claim first.version.number != second.version.number or first.version == second.version
+}

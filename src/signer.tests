@@ -1,0 +1,10 @@
+import ./samples { endorsement, version }
+
+test "a number is endorsed once, and numbers may be skipped but not revisited" {
+  var signer = Signer.new(Seal.issue(1))
+  expect signer.endorse(version(2, custodian: 0)) == endorsement(1, version(2, custodian: 0))
+  expect signer.endorse(version(2, custodian: 1)) is none
+  expect signer.endorse(version(5)) == endorsement(1, version(5))
+  expect signer.endorse(version(2, custodian: 1)) is none
+  expect signer.endorse(version(4)) is none
+}
