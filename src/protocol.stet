@@ -32,3 +32,12 @@ pub fn Roster.members(self) -> List<Node> {
   for deputy in 0..@deputies.size { members.push(:deputy(deputy)) }
   members
 }
+
+pub fn Roster.to_other_museums(self, sender: Party, message: Message) -> List<Letter> {
+  var letters = List<Letter>()
+  for party in 0..@museums {
+    if party != sender { letters.push(Letter { to: :museum(party), message }) }
+  }
+
+  letters
+}

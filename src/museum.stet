@@ -1,0 +1,130 @@
+// The rules that an honest museum follows.
+import ./endorsements { Certificate, Endorsement, Seal }
+import ./protocol { Letter, Message, Node, Roster, Tick }
+import ./record { Number, Party, Terms, Version }
+import ./signer { Signer }
+import ./watcher { Watcher }
+
+// What a museum's staff can tell it to do.
+pub type Decision = propose(Terms) | file | refuse
+
+pub table CantPropose | reason: Str {
+  in_dispute          | "the record has gone to the referee"
+  refusing            | "it has stopped endorsing"
+  no_such_museum      | "the custodian isn't a party to the loan"
+  out_of_numbers      | "the version numbers have run out"
+}
+
+pub unique type Museum {
+  roster: Roster,
+  patience: Size,  // How many ticks it waits for a version that it endorsed to be agreed.
+  signer: Signer,
+  watcher: Watcher,
+  tallies: Map<Version, Map<Party, Endorsement>> = Map(),  // Those of versions not yet agreed.
+  proposed: Version? = none,
+  endorsed_at: Tick = 0,
+  is_refusing: Bool = false,
+}
+
+// `first` is the version that everyone endorsed when the loan was made.
+pub fn Museum.new(take seal: Seal, roster: Roster, patience: Size, first: Certificate) -> Museum {
+  var signer = Signer.new(seal)
+  _ = signer.endorse(first.version)  // Its number is taken.
+  Museum { roster, patience, signer, watcher: Watcher.new(roster.museums, first) }
+}
+
+pub fn Museum.latest(self) -> Version { @watcher.latest.version }
+
+pub fn Museum.decide(edit self, now: Tick, decision: Decision) -> List<Letter> {
+  match decision {
+    :propose(terms) => @propose(now, terms)
+    :file => @watcher.file()
+    :refuse => {
+      @is_refusing = true
+      []
+    }
+  }
+}
+
+pub fn Museum.receive(edit self, now: Tick, from: Node, message: Message) -> List<Letter> {
+  match message {
+    :proposal(proposal) => @tally(proposal) + @answer(now, proposal)
+    :endorsement(endorsement) => @tally(endorsement)
+    :notice(_) => @watcher.receive(from, message)
+    :briefing(_) | :filing(_) => []
+  }
+}
+
+// When it will give up on a version that it endorsed. It can't just forget one, since another
+// museum may be holding the full set of endorsements back.
+pub fn Museum.alarm(self) -> Tick? {
+  if @watcher.knows_of_dispute() or @signer.highest <= @watcher.number() { return none }
+  @endorsed_at + @patience
+}
+
+pub fn Museum.wake(edit self, now: Tick) -> List<Letter> {
+  if @alarm() is some(due) and now >= due { @watcher.file() } else { [] }
+}
+
+fn Museum.objection(self, terms: Terms) -> CantPropose? {
+  if @watcher.knows_of_dispute() { return :in_dispute }
+  if @is_refusing { return :refusing }
+  if terms.custodian >= @roster.museums { :no_such_museum } else { none }
+}
+
+fn Museum.propose(edit self, now: Tick, terms: Terms) -> List<Letter> {
+  if @objection(terms) is some(objection) { fail objection }
+  next = @signer.highest.checked_add(1) else fail CantPropose.out_of_numbers
+  version = Version { number: next, terms }
+  own = @signer.endorse(version) else panic("the number is above all that it has endorsed")
+  @proposed = version
+  @endorsed_at = now
+  @to_others(:proposal(own)) + @tally(own)
+}
+
+fn Museum.answer(edit self, now: Tick, proposal: Endorsement) -> List<Letter> {
+  if @wins_clash_with(proposal) is some(terms) {
+    // If it can't try again, its alarm takes the matter to the referee.
+    return @propose(now, terms) catch CantPropose(_) { [] }
+  }
+
+  if @objection(proposal.version.terms) is not none { return [] }
+  own = @signer.endorse(proposal.version) else return []
+  @proposed = none
+  @endorsed_at = now
+  @to_others(:endorsement(own)) + @tally(own)
+}
+
+// When two museums propose different versions with one number, neither can ever be agreed. The
+// museum that's listed first proposes its terms again under the next number, and the other yields.
+fn Museum.wins_clash_with(self, rival: Endorsement) -> Terms? {
+  own = try @proposed
+  clashes = rival.version.number == own.number and rival.version != own
+  is_pending = own.number > @watcher.number()
+  if clashes and is_pending and @signer.party() < rival.party { own.terms } else { none }
+}
+
+// Counts an endorsement. If it completes a version, that becomes the latest and the deputies get
+// it.
+fn Museum.tally(edit self, endorsement: Endorsement) -> List<Letter> {
+  version = endorsement.version
+  if version.number <= @watcher.number() or endorsement.party >= @roster.museums { return [] }
+  edit tally = @tallies.get_or_insert(version, Map())
+  tally[endorsement.party] = endorsement
+  if tally.size < @roster.museums { return [] }
+
+  agreed = Certificate { version, endorsements: tally.values() }
+  @tallies.retain((pending, _) => pending.number > version.number)
+  var letters = @watcher.keep(agreed)
+  for deputy, museum in @roster.deputies {
+    if museum == @signer.party() {
+      letters.push(Letter { to: :deputy(deputy), message: :briefing(agreed) })
+    }
+  }
+
+  letters
+}
+
+fn Museum.to_others(self, message: Message) -> List<Letter> {
+  @roster.to_other_museums(@signer.party(), message)
+}

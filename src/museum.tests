@@ -1,0 +1,82 @@
+import ./samples { certificate, endorsement, terms, version }
+
+// The second of three museums. It has the second of two deputies, and waits for ten ticks.
+fn new_museum() -> Museum {
+  Museum.new(Seal.issue(1), Roster { museums: 3, deputies: [0, 1] }, 10, certificate(version(1)))
+}
+
+fn Museum.gets_proposal(edit self, party: Party, of: Version, at: Tick = 0) -> List<Letter> {
+  @receive(at, :museum(party), :proposal(endorsement(party, of)))
+}
+
+fn Museum.gets_endorsement(edit self, party: Party, of: Version) -> List<Letter> {
+  @receive(0, :museum(party), :endorsement(endorsement(party, of)))
+}
+
+fn to_both(message: Message) -> List<Letter> {
+  [Letter { to: :museum(0), message }, Letter { to: :museum(2), message }]
+}
+
+fn filing_of(of: Version, endorsers: [Party]) -> Letter {
+  Letter { to: :referee, message: :filing(certificate(of, endorsers)) }
+}
+
+test "a proposal is agreed with its last endorsement, and goes to the museum's own deputy" {
+  var museum = new_museum()
+  expect museum.decide(0, :propose(terms())) == to_both(:proposal(endorsement(1, version(2))))
+  expect museum.gets_endorsement(0, version(2)).is_empty()
+  expect museum.gets_endorsement(each(0, 3), version(2)).is_empty()
+  expect museum.gets_endorsement(2, version(2, custodian: 2)).is_empty()
+  expect museum.latest() == version(1)
+  expect museum.gets_endorsement(2, version(2))
+    == [Letter { to: :deputy(1), message: :briefing(certificate(version(2), [1, 0, 2])) }]
+  expect museum.latest() == version(2) and museum.alarm() is none
+}
+
+test "only the first proposal with a number is endorsed" {
+  var museum = new_museum()
+  expect museum.gets_proposal(0, version(1, custodian: 2)).is_empty()
+  expect museum.gets_proposal(0, version(2)) == to_both(:endorsement(endorsement(1, version(2))))
+  expect museum.gets_proposal(each(0, 2), version(2, custodian: 2)).is_empty()
+}
+
+test "in a clash, a museum yields to an earlier one and tries again against a later one" {
+  var museum = new_museum()
+  _ = museum.decide(0, :propose(terms(1)))
+  expect museum.gets_proposal(0, version(2, custodian: 0)).is_empty()
+  expect museum.gets_proposal(2, version(2, custodian: 2))
+    == to_both(:proposal(endorsement(1, version(3, custodian: 1))))
+}
+
+test "a museum files its latest version, once, when its patience runs out" {
+  var museum = new_museum()
+  _ = museum.gets_proposal(0, version(2), at: 5)
+  expect museum.alarm() == 15 and museum.wake(14).is_empty()
+  expect museum.wake(15) == [filing_of(version(1), [0, 1, 2])]
+  expect museum.wake(16).is_empty()
+
+  // If the version is completed after all, it goes to the referee too.
+  expect museum.gets_endorsement(2, version(2)).has(filing_of(version(2), [0, 1, 2]))
+}
+
+test "nothing is endorsed during a dispute, after refusing, or for an outside custodian" {
+  var museum = new_museum()
+  expect museum.gets_proposal(0, version(2, custodian: 3)).is_empty()
+  expect museum.decide(0, :propose(terms(3))) fails :no_such_museum
+
+  _ = museum.decide(0, :refuse)
+  expect museum.gets_proposal(0, version(2)).is_empty()
+  expect museum.decide(0, :propose(terms())) fails :refusing
+
+  museum = new_museum()
+  _ = museum.receive(0, :referee, :notice(:standing(1)))
+  expect museum.gets_proposal(0, version(2)).is_empty()
+  expect museum.decide(0, :propose(terms())) fails :in_dispute
+}
+
+test "a proposal that uses up the numbers doesn't stop a museum from filing" {
+  var museum = new_museum()
+  _ = museum.gets_proposal(0, version(Int.max_value()))
+  expect museum.decide(0, :propose(terms())) fails :out_of_numbers
+  expect museum.wake(10) == [filing_of(version(1), [0, 1, 2])]
+}
