@@ -1,0 +1,160 @@
+// Reads a scenario from its text. README.md describes the format.
+import shlex
+import time
+import ./protocol { Node }
+import ./record { Party, Terms }
+import ./referee { Period }
+import ./scenario { Action, Cue, Delay, Deputy, Member, Scenario }
+
+// This keeps sums of ticks far from overflow.
+const max_ticks = 1_000_000_000
+
+// `line` is none if the mistake is something that's missing.
+pub data Mistake { line: Size?, message: Text }
+
+type Draft {
+  line: Size = 0,
+  nodes: Map<Text, Node> = Map.of_pairs([("referee", Node.referee)]),
+  settings_seen: Set<Text> = Set(),
+  artwork: Text? = none,
+  museums: List<Member> = [],
+  deputies: List<Deputy> = [],
+  first_terms: Terms? = none,
+  period: Period = 20,
+  patience: Size = 20,
+  delay: Delay = Delay { least: 1, most: 3 },
+  links: Map<(Node, Node), Delay> = Map(),
+  script: List<Cue> = [],
+}
+
+pub fn parse(text: Str) -> Scenario {
+  var draft = Draft {}
+  for index, line in text.trim_prefix("\u{feff}").lines() {
+    draft.line = index + 1
+    words = shlex.split(line, skip_comments: true) else fail draft.mistake("a quote is left open")
+    if words.any(word => word.chars.any(char => char.is_unsafe_to_print())) {
+      fail draft.mistake("a word has a control character in it")
+    }
+
+    draft.read(words)
+  }
+
+  artwork = draft.artwork else fail missing("an artwork line")
+  if draft.museums.size < 2 { fail missing("at least two museums") }
+  Scenario {
+    artwork,
+    museums: draft.museums,
+    deputies: draft.deputies,
+    first_terms: draft.first_terms else fail missing("a record line"),
+    period: draft.period,
+    patience: draft.patience,
+    delay: draft.delay,
+    links: draft.links,
+    script: draft.script,
+  }
+}
+
+fn missing(what: Str) -> Mistake { Mistake { line: none, message: "a scenario needs {what}" } }
+
+fn Draft.mistake(self, message: Str) -> Mistake { Mistake { line: @line, message } }
+
+// The form of each kind of line, by its first word.
+table form_of(keyword: Str) -> Str? {
+  "artwork"  => "artwork TITLE"
+  "museum"   => "museum NAME"
+  "deputy"   => "deputy NAME for MUSEUM"
+  "record"   => "record CUSTODIAN FROM UNTIL"
+  "period"   => "period TICKS"
+  "patience" => "patience TICKS"
+  "delay"    => "delay LEAST MOST"
+  "link"     => "link SENDER RECEIVER LEAST MOST"
+  "at"       => "at TICK NAME ACTION"
+  else       => none
+}
+
+fn Draft.read(edit self, words: [Text]) {
+  keyword = words.first() else return
+  form = form_of(keyword) else fail @mistake("a line can't begin with '{keyword}'")
+  is_setting = keyword is "artwork" | "record" | "period" | "patience" | "delay"
+  if is_setting and not @settings_seen.add(keyword) {
+    fail @mistake("there can only be one {keyword} line")
+  }
+
+  match words {
+    ["artwork", title] => @artwork = title
+    ["museum", name] => {
+      @declare(name, :museum(@museums.size))
+      @museums.push(Member { name })
+    }
+    ["deputy", name, "for", principal] => {
+      museum = @party(principal)
+      @declare(name, :deputy(@deputies.size))
+      @deputies.push(Deputy { name, museum })
+    }
+    ["record", custodian, from, until] => @first_terms = @terms(custodian, from, until)
+    ["period", ticks] => @period = @ticks(ticks, least: 1)
+    ["patience", ticks] => @patience = @ticks(ticks, least: 1)
+    ["delay", least, most] => @delay = @delay_of(least, most)
+    ["link", sender, receiver, least, most] => {
+      link = (@node(sender), @node(receiver))
+      if link.0 == link.1 { fail @mistake("a link joins two different nodes") }
+      if @links.has(link) { fail @mistake("this link already has a delay") }
+      @links[link] = @delay_of(least, most)
+    }
+    ["at", tick, name, _, ..] => {
+      at = @ticks(tick, least: 0)
+      actor = @node(name)
+      @script.push(Cue { at, actor, action: @action(actor, words[3..]), line: @line })
+    }
+    else => fail @mistake("expected '{form}'")
+  }
+}
+
+fn Draft.action(self, actor: Node, words: [Text]) -> Action {
+  if actor is :referee { fail @mistake("the referee takes no orders") }
+  match words {
+    ["goes", "offline"] => :go_offline
+    ["comes", "online"] => :come_online
+    _ if actor is :deputy(_) => fail @mistake("a deputy only 'goes offline' or 'comes online'")
+    ["proposes", custodian, from, until] => :decide(:propose(@terms(custodian, from, until)))
+    ["files"] => :decide(:file)
+    ["refuses"] => :decide(:refuse)
+    else => fail @mistake("'{words.join(" ")}' isn't something that an honest museum does")
+  }
+}
+
+fn Draft.declare(edit self, name: Str, node: Node) {
+  if name.is_blank() { fail @mistake("a name can't be blank") }
+  if @nodes.has(name) { fail @mistake("the name '{name}' is taken") }
+  @nodes[name] = node
+}
+
+fn Draft.node(self, name: Str) -> Node {
+  @nodes.get(name) else fail @mistake("no earlier line declares '{name}'")
+}
+
+fn Draft.party(self, name: Str) -> Party {
+  :museum(party) = @node(name) else fail @mistake("'{name}' isn't a museum")
+  party
+}
+
+fn Draft.terms(self, custodian: Str, first_day: Str, last_day: Str) -> Terms {
+  from = @date(first_day)
+  until = @date(last_day)
+  if until < from { fail @mistake("the custody ends before it begins") }
+  Terms { custodian: @party(custodian), from, until }
+}
+
+fn Draft.date(self, word: Str) -> time.Date {
+  time.Date.parse(word) else fail @mistake("'{word}' isn't a date like 2027-03-01")
+}
+
+fn Draft.delay_of(self, shortest: Str, longest: Str) -> Delay {
+  least = @ticks(shortest, least: 1)
+  Delay { least, most: @ticks(longest, least) }
+}
+
+fn Draft.ticks(self, word: Str, least: Size) -> Size {
+  if word.to_int() is some(ticks) and least <= ticks <= max_ticks { return ticks }
+  fail @mistake("'{word}' isn't a number of ticks from {least} to {max_ticks.with_commas()}")
+}
