@@ -1,0 +1,126 @@
+// Runs a scenario. It hands out the seals, and then carries each event to the node that it's for.
+import ./endorsements { Certificate, Seal }
+import ./museum { Museum }
+import ./network { Event, Network }
+import ./protocol { Letter, Node, Tick }
+import ./record { Party, Version }
+import ./referee { Referee }
+import ./scenario { Cue, Scenario }
+import ./watcher { Watcher }
+
+// An event, and what its node did about it.
+pub data Step {
+  event: Event,
+  sent: List<Letter>,
+  agreed: Version?,  // The version that this step completed, at an honest museum.
+}
+
+// A line of the script that couldn't be carried out.
+pub data Skipped { cue: Cue, reason: Text }
+
+pub data Outcome {
+  referee: Referee,
+  holdings: Map<Party, Version>,  // Each honest museum's latest version.
+  skipped: List<Skipped>,
+}
+
+type Simulation {
+  network: Network,
+  referee: Referee,
+  museums: Map<Party, Museum> = Map(),
+  deputies: List<Watcher> = [],
+  skipped: List<Skipped> = [],
+}
+
+// Runs until nothing more can happen. The seed chooses the delays.
+pub fn run<E>(scenario: Scenario, seed: Int, observe: fn(Step) fails E) -> Outcome {
+  var simulation = Simulation.new(scenario, seed)
+  while simulation.network.next() is some(event) { observe(simulation.handle(event)) }
+
+  var holdings = Map<Party, Version>()
+  for party, museum in simulation.museums { holdings[party] = museum.latest() }
+  Outcome { referee: simulation.referee, holdings, skipped: simulation.skipped }
+}
+
+fn Simulation.new(scenario: Scenario, seed: Int) -> Simulation {
+  roster = scenario.roster()
+  var simulation = Simulation {
+    network: Network.new(scenario.delay, scenario.links, seed),
+    referee: Referee.new(roster, scenario.period),
+  }
+
+  // Everyone endorses version 1 in person, before the clock starts.
+  seals = List.filled_by(roster.museums, party => Seal.issue(party))
+  version = Version { number: 1, terms: scenario.first_terms }
+  first = Certificate { version, endorsements: seals.map(seal => seal.endorse(version)) }
+  for party, seal in take seals {
+    simulation.museums[party] = Museum.new(seal, roster, scenario.patience, first)
+  }
+
+  for _ in roster.deputies { simulation.deputies.push(Watcher.new(roster.museums, first)) }
+  for cue in scenario.script {
+    simulation.network.schedule(Event { at: cue.at, node: cue.actor, cause: :cue(cue) })
+  }
+
+  simulation
+}
+
+fn Simulation.handle(edit self, event: Event) -> Step {
+  node = event.node
+  held = @latest_of(node)
+  alarm = @alarm_of(node)
+  sent = if event.cause is :cue(cue) { @perform(cue) } else { @deliver(event) }
+  for letter in sent { @network.send(node, letter) }
+
+  // An alarm that has been replaced still goes off, and its museum ignores it.
+  if @alarm_of(node) is some(at) and alarm != at {
+    @network.schedule(Event { at, node, cause: if node is :referee { :deadline } else { :alarm } })
+  }
+
+  latest = @latest_of(node)
+  Step { event, sent, agreed: if latest != held { latest } else { none } }
+}
+
+fn Simulation.latest_of(self, node: Node) -> Version? {
+  :museum(party) = node else return none
+  (try @museums.get(party)).latest()
+}
+
+fn Simulation.alarm_of(self, node: Node) -> Tick? {
+  match node {
+    :museum(party) => (try @museums.get(party)).alarm()
+    :deputy(_) => none
+    :referee => @referee.dispute?.deadline
+  }
+}
+
+fn Simulation.deliver(edit self, event: Event) -> List<Letter> {
+  match (event.node, event.cause) {
+    (:referee, :delivery(from, :filing(certificate))) =>
+      @referee.advance_to(event.at) + @referee.hear(from, certificate)
+    (:referee, :deadline) => @referee.advance_to(event.at)
+    (:deputy(deputy), :delivery(from, message)) => @deputies[deputy].receive(from, message)
+    (:museum(party), :delivery(from, message)) => @museums[party].receive(event.at, from, message)
+    (:museum(party), :alarm) => @museums[party].wake(event.at)
+    else => panic("no node sends or schedules this")
+  }
+}
+
+fn Simulation.perform(edit self, cue: Cue) -> List<Letter> {
+  match (cue.actor, cue.action) {
+    (_, :go_offline) => @network.disconnect(cue.actor)
+    (_, :come_online) => @network.reconnect(cue.actor)
+    _ if not @network.is_online(cue.actor) => @skip(cue, "it's offline")
+    (:museum(party), :decide(decision)) => {
+      return @museums[party].decide(cue.at, decision) catch objection {
+        @skip(cue, objection.reason)
+        []
+      }
+    }
+    else => panic("the parser only gives a node actions that suit it")
+  }
+
+  []
+}
+
+fn Simulation.skip(edit self, cue: Cue, reason: Str) { @skipped.push(Skipped { cue, reason }) }
