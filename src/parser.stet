@@ -12,6 +12,12 @@ const max_ticks = 1_000_000_000
 // `line` is none if the mistake is something that's missing.
 pub data Mistake { line: Size?, message: Text }
 
+pub Mistake is Shown {
+  fn text(self) -> Text {
+    if @line is some(line) { "line {line}: {@message}" } else { @message }
+  }
+}
+
 type Draft {
   line: Size = 0,
   nodes: Map<Text, Node> = Map.of_pairs([("referee", Node.referee)]),
