@@ -73,7 +73,8 @@ test "bad input is refused with exit code 2" with scenarios {
   with_tool(() => {
     expect run_command("run nowhere") == complaint("\"nowhere\": no such file or folder")
     expect run_command("run -", input: [255]) == complaint("the scenario isn't UTF-8")
-    expect run_command("run -", input: "\nmuseum") == complaint("line 2: expected 'museum NAME'")
+    expect run_command("run -", input: "\nmuseum")
+      == complaint("line 2: expected 'museum NAME [dishonest]'")
     expect run_command("run vanished.loan --seed x").exit_code == 2
   })
 }

@@ -1,8 +1,10 @@
 // Reads a scenario from its text. README.md describes the format.
 import shlex
 import time
+import ./cheat { Trick }
+import ./museum { Decision }
 import ./protocol { Node }
-import ./record { Party, Terms }
+import ./record { Number, Party, Terms, Version }
 import ./referee { Period }
 import ./scenario { Action, Cue, Delay, Deputy, Member, Scenario }
 
@@ -67,7 +69,7 @@ fn Draft.mistake(self, message: Str) -> Mistake { Mistake { line: @line, message
 // The form of each kind of line, by its first word.
 table form_of(keyword: Str) -> Str? {
   "artwork"  => "artwork TITLE"
-  "museum"   => "museum NAME"
+  "museum"   => "museum NAME [dishonest]"
   "deputy"   => "deputy NAME for MUSEUM"
   "record"   => "record CUSTODIAN FROM UNTIL"
   "period"   => "period TICKS"
@@ -88,9 +90,9 @@ fn Draft.read(edit self, words: [Text]) {
 
   match words {
     ["artwork", title] => @artwork = title
-    ["museum", name] => {
+    ["museum", name] | ["museum", name, "dishonest"] => {
       @declare(name, :museum(@museums.size))
-      @museums.push(Member { name })
+      @museums.push(Member { name, is_honest: words.size == 2 })
     }
     ["deputy", name, "for", principal] => {
       museum = @party(principal)
@@ -121,11 +123,33 @@ fn Draft.action(self, actor: Node, words: [Text]) -> Action {
   match words {
     ["goes", "offline"] => :go_offline
     ["comes", "online"] => :come_online
-    _ if actor is :deputy(_) => fail @mistake("a deputy only 'goes offline' or 'comes online'")
-    ["proposes", custodian, from, until] => :decide(:propose(@terms(custodian, from, until)))
-    ["files"] => :decide(:file)
-    ["refuses"] => :decide(:refuse)
+    else => {
+      :museum(party) = actor else fail @mistake("a deputy only 'goes offline' or 'comes online'")
+      if @museums[party].is_honest { :decide(@decision(words)) } else { :cheat(@trick(words)) }
+    }
+  }
+}
+
+fn Draft.decision(self, words: [Text]) -> Decision {
+  match words {
+    ["proposes", custodian, from, until] => :propose(@terms(custodian, from, until))
+    ["files"] => :file
+    ["refuses"] => :refuse
     else => fail @mistake("'{words.join(" ")}' isn't something that an honest museum does")
+  }
+}
+
+fn Draft.trick(self, words: [Text]) -> Trick {
+  match words {
+    ["proposes", custodian, from, until] => :propose(@terms(custodian, from, until))
+    ["offers", "version", number, custodian, from, until, "to", _, ..] =>
+      :offer(@version(number, custodian, from, until), words[7..].map(name => @party(name)))
+    ["withholds"] => :withhold
+    ["files"] => :file_latest
+    ["files", "version", number] => :file(@number(number))
+    ["forges", "version", number, custodian, from, until] =>
+      :forge(@version(number, custodian, from, until))
+    else => fail @mistake("'{words.join(" ")}' isn't something that a dishonest museum does")
   }
 }
 
@@ -142,6 +166,15 @@ fn Draft.node(self, name: Str) -> Node {
 fn Draft.party(self, name: Str) -> Party {
   :museum(party) = @node(name) else fail @mistake("'{name}' isn't a museum")
   party
+}
+
+fn Draft.version(self, number: Str, custodian: Str, from: Str, until: Str) -> Version {
+  Version { number: @number(number), terms: @terms(custodian, from, until) }
+}
+
+fn Draft.number(self, word: Str) -> Number {
+  if word.to_int() is some(number) and number >= 1 { return number }
+  fail @mistake("'{word}' isn't a version number")
 }
 
 fn Draft.terms(self, custodian: Str, first_day: Str, last_day: Str) -> Terms {

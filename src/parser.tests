@@ -47,7 +47,7 @@ fn complaint(line: Str) -> Text {
 
 test complaint {
   "musem Lima"                                    => "a line can't begin with 'musem'"
-  "museum"                                        => "expected 'museum NAME'"
+  "museum"                                        => "expected 'museum NAME [dishonest]'"
   "museum 'Lima"                                  => "a quote is left open"
   "museum ''"                                     => "a name can't be blank"
   `museum $'\e[2J'`                               => "a word has a control character in it"
@@ -63,6 +63,8 @@ test complaint {
   "at 1 Lima files"                               => "no earlier line declares 'Lima'"
   "at 1 referee goes offline"                     => "the referee takes no orders"
   "at 1 Notary files"                             => "a deputy only 'goes offline' or 'comes online'"
+  "museum X dishonest\nat 1 X refuses"            => "'refuses' isn't something that a dishonest museum does"
+  "museum X dishonest\nat 1 X files version 0"    => "'0' isn't a version number"
   "at 1 Oslo files version 1"                     => "'files version 1' isn't something that an honest museum does"
   "at 1 Oslo proposes Oslo 2027-02-30 2027-03-01" => "'2027-02-30' isn't a date like 2027-03-01"
   "at 1 Oslo proposes Oslo 2027-03-02 2027-03-01" => "the custody ends before it begins"

@@ -25,6 +25,10 @@ pub type Message =
 // The network adds the sender, so a node can't pose as another.
 pub data Letter { to: Node, message: Message }
 
+pub fn filing(certificate: Certificate) -> Letter {
+  Letter { to: :referee, message: :filing(certificate) }
+}
+
 // Returns the museums and then the deputies.
 pub fn Roster.members(self) -> List<Node> {
   var members = List<Node>()

@@ -7,7 +7,9 @@ import ./scenario { Scenario }
 import ./simulator { Outcome }
 
 pub fn report(scenario: Scenario, outcome: Outcome) -> Text {
-  names = scenario.museums.map(museum => museum.name).join(", ")
+  names = scenario.museums
+    .map(museum => museum.name + if museum.is_honest { "" } else { " (dishonest)" })
+    .join(", ")
   sections = [
     "Loan of {scenario.artwork}, shared by {names}\n",
     skipped_lines(scenario, outcome),

@@ -1,16 +1,17 @@
 // What a simulation starts from: the loan, the network, and who does what when.
+import ./cheat { Trick }
 import ./museum { Decision }
 import ./protocol { Node, Roster, Tick }
 import ./record { Party, Terms }
 import ./referee { Period }
 
-pub data Member { name: Text }
+pub data Member { name: Text, is_honest: Bool = true }
 pub data Deputy { name: Text, museum: Party }
 
 // How many ticks a message takes.
 pub data Delay { least: Int, most: Int } where 1 <= least <= most
 
-pub type Action = go_offline | come_online | decide(Decision)
+pub type Action = go_offline | come_online | decide(Decision) | cheat(Trick)
 
 pub data Cue { at: Tick, actor: Node, action: Action, line: Size }
 

@@ -1,4 +1,5 @@
 // Runs a scenario. It hands out the seals, and then carries each event to the node that it's for.
+import ./cheat { Cheat }
 import ./endorsements { Certificate, Seal }
 import ./museum { Museum }
 import ./network { Event, Network }
@@ -28,6 +29,7 @@ type Simulation {
   network: Network,
   referee: Referee,
   museums: Map<Party, Museum> = Map(),
+  cheats: Map<Party, Cheat> = Map(),
   deputies: List<Watcher> = [],
   skipped: List<Skipped> = [],
 }
@@ -54,7 +56,11 @@ fn Simulation.new(scenario: Scenario, seed: Int) -> Simulation {
   version = Version { number: 1, terms: scenario.first_terms }
   first = Certificate { version, endorsements: seals.map(seal => seal.endorse(version)) }
   for party, seal in take seals {
-    simulation.museums[party] = Museum.new(seal, roster, scenario.patience, first)
+    if scenario.museums[party].is_honest {
+      simulation.museums[party] = Museum.new(seal, roster, scenario.patience, first)
+    } else {
+      simulation.cheats[party] = Cheat.new(seal, roster, first)
+    }
   }
 
   for _ in roster.deputies { simulation.deputies.push(Watcher.new(roster.museums, first)) }
@@ -100,6 +106,7 @@ fn Simulation.deliver(edit self, event: Event) -> List<Letter> {
       @referee.advance_to(event.at) + @referee.hear(from, certificate)
     (:referee, :deadline) => @referee.advance_to(event.at)
     (:deputy(deputy), :delivery(from, message)) => @deputies[deputy].receive(from, message)
+    (:museum(party), :delivery(_, message)) if @cheats.has(party) => @cheats[party].receive(message)
     (:museum(party), :delivery(from, message)) => @museums[party].receive(event.at, from, message)
     (:museum(party), :alarm) => @museums[party].wake(event.at)
     else => panic("no node sends or schedules this")
@@ -114,6 +121,12 @@ fn Simulation.perform(edit self, cue: Cue) -> List<Letter> {
     (:museum(party), :decide(decision)) => {
       return @museums[party].decide(cue.at, decision) catch objection {
         @skip(cue, objection.reason)
+        []
+      }
+    }
+    (:museum(party), :cheat(trick)) => {
+      return @cheats[party].play(trick) catch obstacle {
+        @skip(cue, obstacle.reason)
         []
       }
     }

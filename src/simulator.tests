@@ -78,3 +78,83 @@ test "what can't be done is reported" {
   expect outcome.skipped.map(skipped => "{skipped.cue.line}: {skipped.reason}")
     == ["10: it's offline", "12: the record has gone to the referee"]
 }
+
+const crooked: Str = "museum Cairo dishonest"
+
+test "an old version is beaten by the museums that hold a newer one" {
+  outcome = play([to_lima, "at 10 Cairo files version 1"], crooked)
+  expect outcome.docket() == [
+    (12, :museum(2), 1, :opened),
+    (16, :museum(0), 2, :upheld),
+    (16, :museum(1), 2, :not_newer(2)),
+  ]
+  expect outcome.referee.final_version() == version(2, custodian: 1)
+}
+
+test "an old version wins while the others are offline, unless a deputy answers" {
+  script = [
+    to_lima,
+    "at 5 Oslo goes offline",
+    "at 5 Lima goes offline",
+    "at 5 Cairo files version 1",
+  ]
+  expect play(script, crooked).referee.final_version() == version(1)
+
+  outcome = play(script, "{crooked}\ndeputy Notary for Lima")
+  expect outcome.docket() == [(7, :museum(2), 1, :opened), (11, :deputy(0), 2, :upheld)]
+  expect outcome.referee.final_version() == version(2, custodian: 1)
+}
+
+test "a challenge that arrives on the deadline is too late" {
+  script = [to_lima, "at 5 Lima goes offline", "at 10 Cairo files version 1"]
+  expect play(script + ["link Oslo referee 7 7"], crooked).docket()[1]
+    == (21, :museum(0), 2, :upheld)
+  expect play(script + ["link Oslo referee 8 8"], crooked).docket()[1]
+    == (22, :museum(0), 2, :too_late)
+}
+
+test "endorsements can't be moved to other terms or another number" {
+  forged = each(
+    "2 Cairo 2027-03-01 2027-03-31",
+    "2 Lima 2027-03-01 2027-03-30",
+    "3 Lima 2027-03-01 2027-03-31",
+  )
+  outcome = play([to_lima, "at 10 Cairo forges version {forged}"], crooked)
+  expect outcome.referee.docket.map(entry => entry.ruling) == [:not_endorsed(0)]
+  expect outcome.referee.dispute is none
+}
+
+test "two versions offered under one number both come to nothing" {
+  outcome = play(
+    [
+      "at 0 Cairo offers version 2 Oslo 2027-03-01 2027-03-31 to Oslo",
+      "at 0 Cairo offers version 2 Lima 2027-03-01 2027-03-31 to Lima",
+      "at 1 Cairo offers version 2 Oslo 2027-03-01 2027-03-31 to Lima",
+      "at 6 Cairo files version 2",
+    ],
+    crooked,
+  )
+  expect outcome.docket()[0] == (8, :museum(2), 2, :not_endorsed(1))
+  expect outcome.referee.final_version() == version(1)
+}
+
+test "a withheld version wins if it's filed in time, since everyone did endorse it" {
+  script = ["at 0 Cairo withholds", to_lima]
+  in_time = play(script + ["at 19 Cairo files"], crooked)
+  expect in_time.referee.final_version() == version(2, custodian: 1)
+  expect in_time.holdings.values() == [version(1), version(1)]
+  expect play(script + ["at 20 Cairo files"], crooked).referee.final_version() == version(1)
+}
+
+test "a cheat can't file a version that it never saw, or count past the last number" {
+  outcome = play(
+    [
+      "at 0 Cairo files version 2",
+      "at 0 Cairo offers version {Int.max_value()} Oslo 2027-03-01 2027-03-31 to Cairo",
+      "at 0 Cairo proposes Oslo 2027-03-01 2027-03-31",
+    ],
+    crooked,
+  )
+  expect outcome.skipped.map(skipped => skipped.reason)
+    == ["it has seen no version with that number", "the version numbers have run out"]
+}

@@ -1,7 +1,7 @@
 // Keeps the latest agreed version, and presents it whenever the referee has an older one. Every
 // honest museum has a watcher. A deputy is a watcher and nothing else, so it can't endorse.
 import ./endorsements { Certificate, endorsed_by_all }
-import ./protocol { Letter, Message, Node, Notice }
+import ./protocol { Letter, Message, Node, Notice, filing }
 import ./record { Number }
 
 pub type Watcher {
@@ -102,8 +102,4 @@ pub fn Watcher.file(edit self) -> List<Letter> {
 
   @to_beat = max(@to_beat else @number(), @number())
   [filing(@latest)]
-}
-
-fn filing(certificate: Certificate) -> Letter {
-  Letter { to: :referee, message: :filing(certificate) }
 }

@@ -1,0 +1,101 @@
+// A dishonest museum. It endorses every proposal, even two with one number, keeps every endorsement
+// that it sees, and ignores the referee. Beyond that it does what the script says.
+import ./endorsements { Certificate, Endorsement, Seal }
+import ./protocol { Letter, Message, Roster, filing }
+import ./record { Number, Party, Terms, Version }
+
+pub type Trick =
+  | propose(Terms)                   // Proposes to everyone, as an honest museum would.
+  | offer(Version, to: List<Party>)  // Proposes under any number, to whom it likes.
+  | withhold                         // From now on, keeps its answers to proposals to itself.
+  | file_latest
+  | file(Number)    // Files an old version, or one that isn't fully endorsed.
+  | forge(Version)  // Files terms of its own, with another version's endorsements.
+
+pub table CantCheat | reason: Str {
+  unknown_version   | "it has seen no version with that number"
+  out_of_numbers    | "the version numbers have run out"
+}
+
+pub unique type Cheat {
+  seal: Seal,
+  roster: Roster,
+  seen: Map<Version, Map<Party, Endorsement>> = Map(),
+  highest: Number,
+  is_withholding: Bool = false,
+}
+
+pub fn Cheat.new(take seal: Seal, roster: Roster, first: Certificate) -> Cheat {
+  var cheat = Cheat { seal, roster, highest: first.version.number }
+  for endorsement in first.endorsements { cheat.hoard(endorsement) }
+  cheat
+}
+
+pub fn Cheat.receive(edit self, message: Message) -> List<Letter> {
+  match message {
+    :proposal(proposal) => {
+      @hoard(proposal)
+      own = @endorse(proposal.version)
+      if not @is_withholding {
+        return @roster.to_other_museums(own.party, :endorsement(own))
+      }
+    }
+    :endorsement(endorsement) => @hoard(endorsement)
+    :briefing(_) | :filing(_) | :notice(_) => {}
+  }
+
+  []
+}
+
+pub fn Cheat.play(edit self, trick: Trick) -> List<Letter> {
+  match trick {
+    :propose(terms) => {
+      number = @highest.checked_add(1) else fail CantCheat.out_of_numbers
+      own = @endorse(Version { number, terms })
+      @roster.to_other_museums(own.party, :proposal(own))
+    }
+    :offer(version, parties) => {
+      own = @endorse(version)
+      parties.map(party => Letter { to: :museum(party), message: :proposal(own) })
+    }
+    :withhold => {
+      @is_withholding = true
+      []
+    }
+    :file_latest => [filing(@latest())]
+    :file(number) => [filing(@best_numbered(number) else fail CantCheat.unknown_version)]
+    :forge(version) => {
+      genuine = @best_numbered(version.number) else @latest()
+      endorsements = genuine.endorsements + [@seal.endorse(version)]
+      [filing(Certificate { version, endorsements })]
+    }
+  }
+}
+
+fn Cheat.endorse(edit self, version: Version) -> Endorsement {
+  own = @seal.endorse(version)
+  @hoard(own)
+  own
+}
+
+fn Cheat.hoard(edit self, endorsement: Endorsement) {
+  version = endorsement.version
+  @seen.get_or_insert(version, Map())[endorsement.party] = endorsement
+  @highest = max(@highest, version.number)
+}
+
+fn Cheat.latest(self) -> Certificate {
+  agreed =
+    @seen.filter_map((version, by) => if by.size == @roster.museums { version } else { none })
+  @certificate_of(agreed.max_by(version => version.number) else panic("the first one was agreed"))
+}
+
+// Of the versions with this number, returns the one with the most endorsements.
+fn Cheat.best_numbered(self, number: Number) -> Certificate? {
+  rivals = @seen.keys().filter(version => version.number == number)
+  @certificate_of(try rivals.max_by(version => @seen[version].size))
+}
+
+fn Cheat.certificate_of(self, version: Version) -> Certificate {
+  Certificate { version, endorsements: @seen[version].values() }
+}
