@@ -5,6 +5,7 @@ import system
 import ./parser
 import ./report { report }
 import ./simulator
+import ./tracing { trace_line }
 
 // Simulates museums that share a loan record, and the referee who closes it.
 type Command =
@@ -12,6 +13,7 @@ type Command =
 
 data RunOptions {
   seed: Int = 0,  // chooses the network's delays
+  trace: Bool,    // first print every step of every node
 }
 
 Command is cli.Cli
@@ -21,8 +23,14 @@ fn run(path: Path?, options: RunOptions) {
   text = io.reader_or_stdin(path).read_all().into_text()
     else fail parser.Mistake { line: none, message: "the scenario isn't UTF-8" }
   scenario = parser.parse(text)
-  outcome = simulator.run(scenario, options.seed, _ => {})
-  io.with_stdout(add => add(report(scenario, outcome)))
+  io.with_stdout(add => {
+    outcome = simulator.run(scenario, options.seed, step => {
+      if options.trace and trace_line(scenario, step) is some(line) { add(line) }
+    })
+
+    if options.trace { add("\n") }
+    add(report(scenario, outcome))
+  })
 }
 
 fn complain(message: Str) -> u8 { io.report(2, "loan-record: {system.unquoted_line(message)}") }

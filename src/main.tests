@@ -69,6 +69,38 @@ test "a version that missed the deadline is pointed out, as is a skipped line" w
   })
 }
 
+test "--trace tells each step before the report" with scenarios {
+  with_tool(() => {
+    script = """
+      deputy Notary for Lima
+      at 0 Oslo proposes Lima 2027-04-01 2027-04-30
+      at 5 Lima goes offline
+      at 5 Oslo proposes Oslo 2027-05-01 2027-05-31
+      """
+
+    steps = """
+         0  Oslo proposes version 2 (Lima, 2027-04-01 to 2027-04-30)
+         2  Lima gets Oslo's proposal of version 2, endorses it, briefs Notary, now holds version 2
+         4  Oslo gets Lima's endorsement of version 2, now holds version 2
+         4  Notary gets version 2 from Lima
+         5  Lima goes offline
+         5  Oslo proposes version 3 (Oslo, 2027-05-01 to 2027-05-31)
+        25  Oslo gives up waiting, files version 2
+        27  referee gets version 2 from Oslo, announces that version 2 stands
+        29  Oslo hears that version 2 stands
+        29  Notary hears that version 2 stands
+        47  referee closes the record on version 2
+        49  Oslo hears that the record closed on version 2
+        49  Notary hears that the record closed on version 2
+
+
+      """
+
+    input = two_museums + script
+    expect run_command("run - --trace", input).stdout == steps + run_command("run -", input).stdout
+  })
+}
+
 test "bad input is refused with exit code 2" with scenarios {
   with_tool(() => {
     expect run_command("run nowhere") == complaint("\"nowhere\": no such file or folder")
