@@ -2,6 +2,7 @@
 import cli
 import io
 import system
+import ./inventor { invent }
 import ./parser
 import ./report { report }
 import ./simulator
@@ -10,6 +11,7 @@ import ./tracing { trace_line }
 // Simulates museums that share a loan record, and the referee who closes it.
 type Command =
   | run(scenario: cli.FileOrDash, RunOptions)  // play a scenario, and print the final record
+  | invent(seed: Int)                          // print a random scenario
 
 data RunOptions {
   seed: Int = 0,  // chooses the network's delays
@@ -44,6 +46,7 @@ fn main() -> u8 {
         io.Error(error) => complain("{error}")
       }
     }
+    :invent(seed) => io.with_stdout(add => add(invent(seed))) catch e { return complain("{e}") }
   }
 
   0

@@ -101,6 +101,12 @@ test "--trace tells each step before the report" with scenarios {
   })
 }
 
+test "what invent prints can be run" with scenarios {
+  with_tool(() => {
+    expect run_command("run -", run_command("invent 7").stdout).stdout.contains("Final record: ")
+  })
+}
+
 test "bad input is refused with exit code 2" with scenarios {
   with_tool(() => {
     expect run_command("run nowhere") == complaint("\"nowhere\": no such file or folder")
