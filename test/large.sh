@@ -1,0 +1,30 @@
+#!/bin/sh
+# Runs a very wide loan and a very long one through the built program, $PROGRAM.
+set -eu
+
+# Prints a scenario in which $1 museums agree $2 times, and then the last one files version 1.
+scenario() {
+  awk -v museums="$1" -v changes="$2" 'BEGIN {
+    print "artwork Heron"
+    for (i = 1; i <= museums; i++) print "museum M" i (i == museums ? " dishonest" : "")
+    print "record M1 2027-03-01 2027-03-31"
+    for (i = 0; i < changes; i++) print "at " i * 10 " M1 proposes M2 2027-04-01 2027-04-30"
+    print "at " changes * 10 " M" museums " files version 1"
+  }'
+}
+
+scenario 1000 1 | "$PROGRAM" run - > out
+grep -qxF 'Final record: version 2 (M2, 2027-04-01 to 2027-04-30)' out
+
+scenario 3 100000 | "$PROGRAM" run - > out
+grep -qxF 'Final record: version 100001 (M2, 2027-04-01 to 2027-04-30)' out
+
+# So does the longest time that a scenario can name.
+{
+  scenario 3 0 | sed '$d'
+  echo 'period 1000000000'
+  echo 'patience 1000000000'
+  echo 'delay 1000000000 1000000000'
+  echo 'at 1000000000 M1 proposes M2 2027-04-01 2027-04-30'
+} | "$PROGRAM" run - > out
+grep -qxF 'The record closed at tick 4000000000.' out
