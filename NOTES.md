@@ -6,6 +6,8 @@
   closed record never reopens.
 - **May a deputy do more than answer?** It's taken that it may not. It can't endorse a version or
   open a dispute.
+- **What about a version whose last endorsement was withheld?** Everyone did endorse it, so it wins
+  if its holder files it in time, though no honest museum saw it completed.
 
 ## Rules that must always hold
 1. A version counts only if every museum endorsed exactly that number and those contents.
@@ -15,3 +17,24 @@
 5. Nobody can make an endorsement in another museum's name.
 6. An honest museum is never rolled back to before a version that it holds, as long as it or its
    deputy is online and the messages have time to arrive.
+
+## Other rules
+- A filing that arrives on the deadline's own tick is too late.
+- An invalid filing is listed, but doesn't open a dispute. Nobody is penalized for one, or for
+  filing an old version.
+- Of two valid versions with one number, which takes every museum being dishonest, the first stands.
+- If nobody files, the record stays open, and the report gives each honest museum's latest version.
+- An honest museum endorses any proposal whose number is above all that it has endorsed. It doesn't
+  judge the terms, beyond the custodian being a party. Numbers can be skipped.
+- When honest proposals clash on a number, the museum that's listed first proposes again under the
+  next number, and the other's proposal is dropped.
+- An honest museum stops endorsing once it has filed or heard of a dispute. A version that it had
+  already endorsed can still be completed, and it then presents that one too.
+- A museum's patience runs from its most recent endorsement.
+- A deputy challenges whether or not its museum is offline, since it can't know. It only has the
+  versions that its museum saw completed, and a dishonest museum never briefs one.
+- A node that comes back reads its mail in the order sent, so it may endorse or challenge before it
+  learns that the record has closed. That changes nothing, and the report points out any museum
+  that's left with a newer version.
+- Messages are delayed and reordered, but never lost. The referee is honest and always online.
+- An action that can't be carried out, as when its museum is offline, is skipped and reported.

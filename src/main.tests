@@ -2,6 +2,7 @@
 import server/scenarios { CommandResult, run_command }
 
 const vanished: [u8] = embed "../scenarios/vanished.loan"
+const stale: [u8] = embed "../scenarios/stale.loan"
 
 const two_museums: Str = """
   artwork Heron
@@ -26,6 +27,23 @@ test "a vanished museum's loan is closed" with scenarios {
   with_tool(() => {
     expect run_command("run vanished.loan").stdout
       .ends_with("Final record: version 2 (Lima, 2027-07-01 to 2027-10-31)\n")
+  })
+}
+
+test "README.md's example, in which a deputy answers an old version" with scenarios {
+  with_tool(() => {
+    expect run_command("run -", input: stale) == printed("""
+      Loan of The Blue Heron, shared by Oslo, Lima, Cairo (dishonest)
+
+      Tick  Filed by         Version  Custody                          Ruling
+        27  Cairo                  3  Cairo, 2027-11-01 to 2028-02-29  refused: Oslo didn't endorse it
+        31  Cairo                  1  Cairo, 2027-03-01 to 2027-06-30  opens the dispute
+        33  Notary for Lima        3  Lima, 2027-11-01 to 2028-02-29   challenge upheld
+        63  Oslo                   3  Lima, 2027-11-01 to 2028-02-29   refused: too late
+
+      The record closed at tick 51.
+      Final record: version 3 (Lima, 2027-11-01 to 2028-02-29)
+      """)
   })
 }
 

@@ -13,6 +13,7 @@ test "a message takes as long as its link says, in that direction only" (seed: I
 test "a node that comes back gets its mail, and then its alarm" {
   var network = Network.new(Delay { least: 5, most: 5 }, Map(), 0)
   node = Node.museum(0)
+  network.reconnect(node)  // It's online already, so this does nothing.
   network.disconnect(node)
   network.schedule(Event { at: 1, node, cause: :alarm })
   network.send(:referee, notice_for(node))

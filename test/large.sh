@@ -19,7 +19,7 @@ grep -qxF 'Final record: version 2 (M2, 2027-04-01 to 2027-04-30)' out
 scenario 3 100000 | "$PROGRAM" run - > out
 grep -qxF 'Final record: version 100001 (M2, 2027-04-01 to 2027-04-30)' out
 
-# So does the longest time that a scenario can name.
+# The longest times that a scenario can name add up without overflow.
 {
   scenario 3 0 | sed '$d'
   echo 'period 1000000000'
