@@ -62,7 +62,8 @@ anything, and never challenges unless the script says so. NOTES.md has the finer
 - The test for unanimity passes a version exactly when every museum endorsed that number and those
   contents.
 - The referee's final version is a valid one that was filed before the deadline, and no valid filing
-  that came in time, from a party or a deputy, has a higher number.
+  that came in time has a higher number. That covers every party's filings, and a deputy's once the
+  dispute is open.
 - The deadline is one period after the dispute opens, and never moves. No filing and no passing of
   time reopens or changes a closed record.
 - An honest museum's signer never endorses two different versions with one number. So, given that
