@@ -16,10 +16,10 @@ pub table CantPropose | reason: Str {
 }
 
 pub unique type Museum {
-  roster: Roster,
+  pub readonly roster: Roster,
   patience: Size,  // How many ticks it waits for a version that it endorsed to be agreed.
-  signer: Signer,
-  watcher: Watcher,
+  pub readonly signer: Signer,
+  pub readonly watcher: Watcher,
   tallies: Map<Version, Map<Party, Endorsement>> = Map(),  // Those of versions not yet agreed.
   proposed: Version? = none,
   endorsed_at: Tick = 0,
@@ -35,7 +35,18 @@ pub fn Museum.new(take seal: Seal, roster: Roster, patience: Size, first: Certif
 
 pub fn Museum.latest(self) -> Version { @watcher.latest.version }
 
+// Whether these letters take the museum's latest version to every one of its deputies.
+pub spec fn Museum.briefs_deputies(self, letters: [Letter]) -> Bool {
+  every deputy, museum in @roster.deputies {
+    if museum == @signer.party() {
+      letters.has(Letter { to: :deputy(deputy), message: :briefing(@watcher.latest) })
+    }
+  }
+}
+
 pub fn Museum.decide(edit self, now: Tick, decision: Decision) -> List<Letter> {
+  claim if @watcher.latest != old @watcher.latest { succeeds and @briefs_deputies(result) }
+
   match decision {
     :propose(terms) => @propose(now, terms)
     :file => @watcher.file()
@@ -47,6 +58,9 @@ pub fn Museum.decide(edit self, now: Tick, decision: Decision) -> List<Letter> {
 }
 
 pub fn Museum.receive(edit self, now: Tick, from: Node, message: Message) -> List<Letter> {
+  // It never takes up a version without sending it to all of its deputies.
+  claim if @watcher.latest != old @watcher.latest { @briefs_deputies(result) }
+
   match message {
     :proposal(proposal) => @tally(proposal) + @answer(now, proposal)
     :endorsement(endorsement) => @tally(endorsement)
@@ -73,6 +87,8 @@ fn Museum.objection(self, terms: Terms) -> CantPropose? {
 }
 
 fn Museum.propose(edit self, now: Tick, terms: Terms) -> List<Letter> {
+  claim if @watcher.latest != old @watcher.latest { succeeds and @briefs_deputies(result) }
+
   if @objection(terms) is some(objection) { fail objection }
   next = @signer.highest.checked_add(1) else fail CantPropose.out_of_numbers
   version = Version { number: next, terms }
@@ -83,6 +99,8 @@ fn Museum.propose(edit self, now: Tick, terms: Terms) -> List<Letter> {
 }
 
 fn Museum.answer(edit self, now: Tick, proposal: Endorsement) -> List<Letter> {
+  claim if @watcher.latest != old @watcher.latest { @briefs_deputies(result) }
+
   if @wins_clash_with(proposal) is some(terms) {
     // If it can't try again, its alarm takes the matter to the referee.
     return @propose(now, terms) catch CantPropose(_) { [] }
@@ -107,6 +125,8 @@ fn Museum.wins_clash_with(self, rival: Endorsement) -> Terms? {
 // Counts an endorsement. If it completes a version, that becomes the latest and the deputies get
 // it.
 fn Museum.tally(edit self, endorsement: Endorsement) -> List<Letter> {
+  claim if @watcher.latest != old @watcher.latest { @briefs_deputies(result) }
+
   version = endorsement.version
   if version.number <= @watcher.number() or endorsement.party >= @roster.museums { return [] }
   edit tally = @tallies.get_or_insert(version, Map())

@@ -33,6 +33,15 @@ test "a proposal is agreed with its last endorsement, and goes to the museum's o
   expect museum.latest() == version(2) and museum.alarm() is none
 }
 
+test "each of a museum's deputies is briefed, and nobody else's" {
+  roster = Roster { museums: 3, deputies: [1, 0, 1, 2, 1] }
+  var museum = Museum.new(Seal.issue(1), roster, 10, certificate(version(1)))
+  _ = museum.gets_proposal(0, version(2))
+  briefed: List<Node> = [:deputy(0), :deputy(2), :deputy(4)]
+  expect museum.gets_endorsement(2, version(2))
+    == briefed.map(to => Letter { to, message: :briefing(certificate(version(2))) })
+}
+
 test "only the first proposal with a number is endorsed" {
   var museum = new_museum()
   expect museum.gets_proposal(0, version(1, custodian: 2)).is_empty()

@@ -105,6 +105,19 @@ test "an old version wins while the others are offline, unless a deputy answers"
   expect outcome.referee.final_version() == version(2, custodian: 1)
 }
 
+test "any one of a museum's deputies can answer while the rest are offline" {
+  deputies: List<Text> = ["Notary", "Clerk", "Agent"]
+  online = each(0..deputies.size)
+  var script = deputies.map(name => "deputy {name} for Lima")
+  for name in ["Oslo", "Lima"] + deputies {
+    if name != deputies[online] { script.push("at 5 {name} goes offline") }
+  }
+
+  outcome = play([script.join("\n"), to_lima, "at 5 Cairo files version 1"], crooked)
+  expect outcome.docket() == [(7, :museum(2), 1, :opened), (11, :deputy(online), 2, :upheld)]
+  expect outcome.referee.final_version() == version(2, custodian: 1)
+}
+
 test "a challenge that arrives on the deadline is too late" {
   script = [to_lima, "at 5 Lima goes offline", "at 10 Cairo files version 1"]
   expect play(script + ["link Oslo referee 7 7"], crooked).docket()[1]
