@@ -7,4 +7,4 @@ limits src/main.stet
   // Endorsements can't be forged: the simulator makes one seal for each museum, and an honest
   // museum can only use its seal through its signer.
   only src/simulator may use src/endorsements.Seal.issue
-  only src/simulator, src/signer, src/cheat may use src/endorsements.Seal.endorse
+  only src/signer, src/cheat may use src/endorsements.Seal.endorse

@@ -21,14 +21,16 @@ pub unique type Cheat {
   seal: Seal,
   roster: Roster,
   seen: Map<Version, Map<Party, Endorsement>> = Map(),
-  highest: Number,
+  highest: Int = 0,
   is_withholding: Bool = false,
 }
 
-pub fn Cheat.new(take seal: Seal, roster: Roster, first: Certificate) -> Cheat {
-  var cheat = Cheat { seal, roster, highest: first.version.number }
-  for endorsement in first.endorsements { cheat.hoard(endorsement) }
-  cheat
+pub fn Cheat.new(take seal: Seal, roster: Roster) -> Cheat { Cheat { seal, roster } }
+
+// Gives it the version that everyone endorsed when the loan was made, which it needs before it
+// plays.
+pub fn Cheat.join(edit self, first: Certificate) {
+  for endorsement in first.endorsements { @hoard(endorsement) }
 }
 
 pub fn Cheat.receive(edit self, message: Message) -> List<Letter> {
@@ -72,7 +74,7 @@ pub fn Cheat.play(edit self, trick: Trick) -> List<Letter> {
   }
 }
 
-fn Cheat.endorse(edit self, version: Version) -> Endorsement {
+pub fn Cheat.endorse(edit self, version: Version) -> Endorsement {
   own = @seal.endorse(version)
   @hoard(own)
   own

@@ -1,5 +1,5 @@
 // The rules that an honest museum follows.
-import ./endorsements { Certificate, Endorsement, Seal }
+import ./endorsements { Certificate, Endorsement }
 import ./protocol { Letter, Message, Node, Roster, Tick }
 import ./record { Number, Party, Terms, Version }
 import ./signer { Signer }
@@ -27,9 +27,14 @@ pub unique type Museum {
 }
 
 // `first` is the version that everyone endorsed when the loan was made.
-pub fn Museum.new(take seal: Seal, roster: Roster, patience: Size, first: Certificate) -> Museum {
-  var signer = Signer.new(seal)
-  _ = signer.endorse(first.version)  // Its number is taken.
+pub fn Museum.new(
+  take signer: Signer,
+  roster: Roster,
+  patience: Size,
+  first: Certificate,
+) -> Museum {
+  proved require signer.history.has(first.version)  // So its number is taken.
+
   Museum { roster, patience, signer, watcher: Watcher.new(roster.museums, first) }
 }
 

@@ -1,8 +1,11 @@
+import ./endorsements { Seal }
 import ./samples { certificate, endorsement, terms, version }
 
-// The second of three museums. It has the second of two deputies, and waits for ten ticks.
-fn new_museum() -> Museum {
-  Museum.new(Seal.issue(1), Roster { museums: 3, deputies: [0, 1] }, 10, certificate(version(1)))
+// The second of three museums, which waits for ten ticks.
+fn new_museum(deputies: [Party] = [0, 1]) -> Museum {
+  var signer = Signer.new(Seal.issue(1))
+  _ = signer.endorse(version(1))
+  Museum.new(signer, Roster { museums: 3, deputies }, 10, certificate(version(1)))
 }
 
 fn Museum.gets_proposal(edit self, party: Party, of: Version, at: Tick = 0) -> List<Letter> {
@@ -34,8 +37,7 @@ test "a proposal is agreed with its last endorsement, and goes to the museum's o
 }
 
 test "each of a museum's deputies is briefed, and nobody else's" {
-  roster = Roster { museums: 3, deputies: [1, 0, 1, 2, 1] }
-  var museum = Museum.new(Seal.issue(1), roster, 10, certificate(version(1)))
+  var museum = new_museum(deputies: [1, 0, 1, 2, 1])
   _ = museum.gets_proposal(0, version(2))
   briefed: List<Node> = [:deputy(0), :deputy(2), :deputy(4)]
   expect museum.gets_endorsement(2, version(2))

@@ -14,6 +14,11 @@ pub unique type Signer {
 
   claim every version in @history { version.number <= @highest }
 
+  // It never forgets a version that it has endorsed.
+  claim every method {
+    every version in old @history { @history.has(version) }
+  }
+
 pub fn Signer.new(take seal: Seal) -> Signer {
   claim result.party() == (old seal).party and result.highest == 0
 

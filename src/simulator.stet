@@ -7,6 +7,7 @@ import ./protocol { Letter, Node, Tick }
 import ./record { Party, Version }
 import ./referee { Referee }
 import ./scenario { Cue, Scenario }
+import ./signer { Signer }
 import ./watcher { Watcher }
 
 // An event, and what its node did about it.
@@ -36,6 +37,14 @@ type Simulation {
 
 // Runs until nothing more can happen. The seed chooses the delays.
 pub fn run<E>(scenario: Scenario, seed: Int, observe: fn(Step) fails E) -> Outcome {
+  // A museum gets one seal, and an honest museum's is only ever used by its signer. So what's
+  // proved of a signer holds for every endorsement in that museum's name, from version 1 on.
+  claim before Seal.issue(party) { not Seal.issue(party) called } except [observe]
+  claim before Cheat.new(seal, _) { scenario.museums.get(seal.party)?.is_honest == false } except [
+    observe,
+  ]
+  claim never uses Seal.endorse except [Signer.endorse, Cheat.endorse, Cheat.play]
+
   var simulation = Simulation.new(scenario, seed)
   while simulation.network.next() is some(event) { observe(simulation.handle(event)) }
 
@@ -52,17 +61,29 @@ fn Simulation.new(scenario: Scenario, seed: Int) -> Simulation {
   }
 
   // Everyone endorses version 1 in person, before the clock starts.
-  seals = List.filled_by(roster.museums, party => Seal.issue(party))
   version = Version { number: 1, terms: scenario.first_terms }
-  first = Certificate { version, endorsements: seals.map(seal => seal.endorse(version)) }
-  for party, seal in take seals {
-    if scenario.museums[party].is_honest {
-      simulation.museums[party] = Museum.new(seal, roster, scenario.patience, first)
+  var first = Certificate { version, endorsements: [] }, signers = List<Signer>()
+  for party, member in scenario.museums {
+    seal = Seal.issue(party)
+    if member.is_honest {
+      var signer = Signer.new(seal)
+      first.endorsements.push(
+        signer.endorse(version) else panic("a new signer has no number taken")
+      )
+      signers.push(signer)
     } else {
-      simulation.cheats[party] = Cheat.new(seal, roster, first)
+      var cheat = Cheat.new(seal, roster)
+      first.endorsements.push(cheat.endorse(version))
+      simulation.cheats[party] = cheat
     }
   }
 
+  for signer in take signers {
+    party = signer.party()
+    simulation.museums[party] = Museum.new(signer, roster, scenario.patience, first)
+  }
+
+  for _, edit cheat in simulation.cheats { cheat.join(first) }
   for _ in roster.deputies { simulation.deputies.push(Watcher.new(roster.museums, first)) }
   for cue in scenario.script {
     simulation.network.schedule(Event { at: cue.at, node: cue.actor, cause: :cue(cue) })

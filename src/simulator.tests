@@ -3,7 +3,7 @@ import ./referee { Ruling }
 import ./samples { version }
 
 // Oslo is museum 0, Lima is 1 and Cairo is 2. Every message takes two ticks.
-fn play(script: [Str], cairo: Str = "museum Cairo") -> Outcome {
+fn loan(script: [Str], cairo: Str) -> Scenario {
   opening = """
     artwork Heron
     museum Oslo
@@ -16,7 +16,11 @@ fn play(script: [Str], cairo: Str = "museum Cairo") -> Outcome {
 
     """
 
-  run(parser.parse(opening + script.join("\n")), 0, _ => {})
+  parser.parse(opening + script.join("\n"))
+}
+
+fn play(script: [Str], cairo: Str = "museum Cairo") -> Outcome {
+  run(loan(script, cairo), 0, _ => {})
 }
 
 fn Outcome.docket(self) -> List<(Tick, Node, Int, Ruling)> {
@@ -149,6 +153,13 @@ test "two versions offered under one number both come to nothing" {
   )
   expect outcome.docket()[0] == (8, :museum(2), 2, :not_endorsed(1))
   expect outcome.referee.final_version() == version(1)
+}
+
+test "nobody honest endorses a second version 1" {
+  offer = "at 0 Cairo offers version 1 Cairo 2027-03-01 2027-03-31 to Oslo Lima"
+  var letters_sent = List<(Node, Int)>()
+  _ = run(loan([offer], crooked), 0, step => letters_sent.push((step.event.node, step.sent.size)))
+  expect letters_sent == [(:museum(2), 2), (:museum(0), 0), (:museum(1), 0)]
 }
 
 test "a withheld version wins if it's filed in time, since everyone did endorse it" {
