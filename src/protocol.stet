@@ -31,6 +31,9 @@ pub fn filing(certificate: Certificate) -> Letter {
 
 // Returns the museums and then the deputies.
 pub fn Roster.members(self) -> List<Node> {
+  claim every party in 0..@museums { result.has(:museum(party)) }
+  claim every deputy in 0..@deputies.size { result.has(:deputy(deputy)) }
+
   var members = List<Node>()
   for party in 0..@museums { members.push(:museum(party)) }
   for deputy in 0..@deputies.size { members.push(:deputy(deputy)) }

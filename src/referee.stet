@@ -1,6 +1,6 @@
 // The referee, who sees nothing of the loan until someone files a version, and then settles it.
-import ./endorsements { Certificate, endorsed_by_all }
-import ./protocol { Letter, Node, Notice, Roster, Tick }
+import ./endorsements { Certificate, endorsed_by, endorsed_by_all }
+import ./protocol { Letter, Message, Node, Notice, Roster, Tick }
 import ./record { Number, Party, Version }
 
 // How many ticks a dispute stays open.
@@ -33,6 +33,16 @@ spec fn counts(entry: Entry, roster: Roster, deadline: Tick) -> Bool {
   entry.at < deadline
     and entry.ruling != :not_entitled
     and endorsed_by_all(entry.certificate, roster.museums)
+}
+
+// Whether these letters give this notice, and nothing else, to every museum and every deputy.
+spec fn announces(letters: [Letter], roster: Roster, notice: Notice) -> Bool {
+  message = Message.notice(notice)
+  (every letter in letters { letter.message == message })
+    and (every party in 0..roster.museums { letters.has(Letter { to: :museum(party), message }) })
+    and (every deputy in 0..roster.deputies.size {
+      letters.has(Letter { to: :deputy(deputy), message })
+    })
 }
 
 pub type Referee {
@@ -89,6 +99,11 @@ pub fn Referee.final_version(self) -> Version? {
 pub fn Referee.advance_to(edit self, now: Tick) -> List<Letter> {
   require now >= @now
   claim @now == now and @dispute == old @dispute and @docket == old @docket
+  claim if (old self).final_version() is none and @final_version() is some(settled) {
+    announces(result, @roster, :closed(settled.number))
+  } else {
+    result.is_empty()
+  }
 
   was_closed = @final_version() is not none
   @now = now
@@ -110,6 +125,31 @@ pub fn Referee.hear(edit self, from: Node, certificate: Certificate) -> List<Let
   claim if old @dispute is none and @dispute is some(dispute) {
     dispute.opened_at == @now and dispute.deadline == @now + @period
   }
+
+  // Everyone hears of each version that comes to stand, and of no other.
+  claim if @dispute != old @dispute {
+    @dispute is some(dispute) and announces(result, @roster, :standing(dispute.standing.number))
+  } else {
+    result.is_empty()
+  }
+
+  // The reason on the docket is true.
+  claim @docket.last() is some(entry) and match entry.ruling {
+    :opened => old @dispute is none and @dispute?.standing == certificate.version
+    :upheld => old @dispute is some(was)
+      and was.standing.number < certificate.version.number
+      and @dispute?.standing == certificate.version
+    :not_newer(number) => old @dispute is some(was)
+      and was.standing.number == number
+      and certificate.version.number <= number
+    :not_endorsed(party) => party < @roster.museums and not endorsed_by(certificate, party)
+    :not_entitled => not is_entitled(@roster, from, old @dispute is not none)
+    :too_late => old @dispute is some(was) and @now >= was.deadline
+  }
+
+  // A filing that's refused changes nothing, so it can't start the clock.
+  claim @docket.last() is some(entry)
+    and (entry.ruling is :opened | :upheld or @dispute == old @dispute)
 
   claim @now == old @now
 
@@ -143,5 +183,7 @@ fn Referee.may_file(self, from: Node) -> Bool {
 }
 
 fn to_everyone(roster: Roster, notice: Notice) -> List<Letter> {
+  claim announces(result, roster, notice)
+
   roster.members().map(to => Letter { to, message: :notice(notice) })
 }

@@ -35,6 +35,19 @@ test "of two valid versions with one number, the first stands" {
   expect referee.final_version() == version(2, custodian: 0)
 }
 
+test "an older version is refused in favor of the one that stood when it came" {
+  var referee = new_referee()
+  expect referee.file(0, :museum(0), certificate(version(3))) == :opened
+  expect referee.file(1, :museum(1), certificate(version(5))) == :upheld
+  expect referee.file(2, :museum(2), certificate(version(each(1, 4)))) == :not_newer(5)
+}
+
+test "during a dispute, a deputy that isn't on the roster is still an outsider" {
+  var referee = new_referee()
+  expect referee.file(0, :museum(0), certificate(version(1))) == :opened
+  expect referee.file(1, :deputy(1), certificate(version(2))) == :not_entitled
+}
+
 test "every museum and deputy hears of each new standing version, and once of the close" {
   everyone: List<Node> = [:museum(0), :museum(1), :museum(2), :deputy(0)]
   var referee = new_referee()
