@@ -3,7 +3,7 @@ import ./endorsements { Certificate, Endorsement }
 import ./protocol { Letter, Message, Node, Roster, Tick }
 import ./record { Number, Party, Terms, Version }
 import ./signer { Signer }
-import ./watcher { Watcher }
+import ./watcher { Watcher, notice_in }
 
 // What a museum's staff can tell it to do.
 pub type Decision = propose(Terms) | file | refuse
@@ -51,6 +51,7 @@ pub spec fn Museum.briefs_deputies(self, letters: [Letter]) -> Bool {
 
 pub fn Museum.decide(edit self, now: Tick, decision: Decision) -> List<Letter> {
   claim if @watcher.latest != old @watcher.latest { succeeds and @briefs_deputies(result) }
+  claim @watcher.keeps_track(old @watcher, none, if succeeds { result } else { [] })
 
   match decision {
     :propose(terms) => @propose(now, terms)
@@ -65,6 +66,7 @@ pub fn Museum.decide(edit self, now: Tick, decision: Decision) -> List<Letter> {
 pub fn Museum.receive(edit self, now: Tick, from: Node, message: Message) -> List<Letter> {
   // It never takes up a version without sending it to all of its deputies.
   claim if @watcher.latest != old @watcher.latest { @briefs_deputies(result) }
+  claim @watcher.keeps_track(old @watcher, notice_in(from, message), result)
 
   match message {
     :proposal(proposal) => @tally(proposal) + @answer(now, proposal)
@@ -82,6 +84,9 @@ pub fn Museum.alarm(self) -> Tick? {
 }
 
 pub fn Museum.wake(edit self, now: Tick) -> List<Letter> {
+  claim @watcher.latest == old @watcher.latest
+  claim @watcher.keeps_track(old @watcher, none, result)
+
   if @alarm() is some(due) and now >= due { @watcher.file() } else { [] }
 }
 
@@ -93,6 +98,7 @@ fn Museum.objection(self, terms: Terms) -> CantPropose? {
 
 fn Museum.propose(edit self, now: Tick, terms: Terms) -> List<Letter> {
   claim if @watcher.latest != old @watcher.latest { succeeds and @briefs_deputies(result) }
+  claim @watcher.keeps_track(old @watcher, none, if succeeds { result } else { [] })
 
   if @objection(terms) is some(objection) { fail objection }
   next = @signer.highest.checked_add(1) else fail CantPropose.out_of_numbers
@@ -105,6 +111,7 @@ fn Museum.propose(edit self, now: Tick, terms: Terms) -> List<Letter> {
 
 fn Museum.answer(edit self, now: Tick, proposal: Endorsement) -> List<Letter> {
   claim if @watcher.latest != old @watcher.latest { @briefs_deputies(result) }
+  claim @watcher.keeps_track(old @watcher, none, result)
 
   if @wins_clash_with(proposal) is some(terms) {
     // If it can't try again, its alarm takes the matter to the referee.
@@ -131,6 +138,7 @@ fn Museum.wins_clash_with(self, rival: Endorsement) -> Terms? {
 // it.
 fn Museum.tally(edit self, endorsement: Endorsement) -> List<Letter> {
   claim if @watcher.latest != old @watcher.latest { @briefs_deputies(result) }
+  claim @watcher.keeps_track(old @watcher, none, result)
 
   version = endorsement.version
   if version.number <= @watcher.number() or endorsement.party >= @roster.museums { return [] }

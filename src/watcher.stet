@@ -37,7 +37,32 @@ pub spec fn files(letters: [Letter], certificate: Certificate) -> Bool {
     and filed == certificate
 }
 
+// A notice only counts if it comes from the referee.
+pub spec fn notice_in(from: Node, message: Message) -> Notice? {
+  if from is :referee and message is :notice(notice) { notice } else { none }
+}
+
+// Whether a step left a watcher with a true picture of the dispute. It misses no notice and forgets
+// none, and only believes that the referee has a version if it was told so, or sent that itself.
+pub spec fn Watcher.keeps_track(self, was: Watcher, heard: Notice?, sent: [Letter]) -> Bool {
+  if was.is_closed or heard is some(:closed(_)) { return @is_closed }  // Nothing else matters then.
+  not @is_closed and match @to_beat {
+    none => was.to_beat is none and heard is not some(:standing(_))
+    some(number) => was.to_beat == number
+      or heard == :standing(number)
+      or (number == @latest.version.number
+        and sent.has(Letter { to: :referee, message: :filing(@latest) }))
+  }
+}
+
 pub fn Watcher.receive(edit self, from: Node, message: Message) -> List<Letter> {
+  claim @keeps_track(old self, notice_in(from, message), result)
+
+  // A deputy holds at least what it has been sent, in whatever order that came.
+  claim if message is :briefing(certificate) and endorsed_by_all(certificate, @museums) {
+    @latest.version.number >= certificate.version.number
+  }
+
   match message {
     :briefing(certificate) => @keep(certificate)
     :notice(notice) if from is :referee => @heed(notice)
