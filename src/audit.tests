@@ -5,21 +5,16 @@ import ./inventor { invent }
 import ./parser
 import ./protocol { Node, Notice, Tick }
 import ./record { Party, Version }
-import ./scenario { Scenario }
+import ./scenario { Delay, Scenario }
 import ./simulator { Step }
 
-type Run { scenario: Scenario, steps: List<Step>, final: Version?, holdings: List<Version> }
+type Run { scenario: Scenario, steps: List<Step>, final: Version?, holdings: Map<Party, Version> }
 
 fn play(text: Str, seed: Int) -> Run {
   scenario = parser.parse(text)
   var steps = List<Step>()
   outcome = simulator.run(scenario, seed, step => steps.push(step))
-  Run {
-    scenario,
-    steps,
-    final: outcome.referee.final_version(),
-    holdings: outcome.holdings.values(),
-  }
+  Run { scenario, steps, final: outcome.referee.final_version(), holdings: outcome.holdings }
 }
 
 fn Run.honest_museums(self) -> List<Party> {
@@ -68,11 +63,44 @@ fn Run.timely_filings(self) -> List<(Tick, Version)> {
   filings
 }
 
-fn Run.stays_online(self, node: Node, from: Tick, until: Tick) -> Bool {
-  cues =
-    @scenario.script.filter(cue => cue.actor == node and cue.action is :go_offline | :come_online)
-  cues.last_where(cue => cue.at <= from)?.action != :go_offline
-    and not cues.any(cue => from < cue.at <= until and cue.action is :go_offline)
+// The first tick from this one on in which a node reads its mail. The script's lines for a tick
+// come before its mail, so the last of them decides.
+fn Run.next_online(self, node: Node, from: Tick) -> Tick? {
+  cues = @scenario.script
+    .filter(cue => cue.actor == node and cue.action is :go_offline | :come_online)
+    .sorted_by(cue => cue.at)
+  for tick in [from] + cues.map(cue => max(cue.at, from)) {
+    if cues.last_where(cue => cue.at <= tick)?.action != :go_offline { return tick }
+  }
+
+  none
+}
+
+fn Run.delay(self, from: Node, to: Node) -> Delay {
+  @scenario.links.get((from, to)) else @scenario.delay
+}
+
+// Each time that an honest museum came to have everyone's endorsement of a newer version.
+fn Run.agreements(self, party: Party) -> List<(Tick, Version)> {
+  var endorsers = Map<Version, Set<Party>>()
+  var agreements: List<(Tick, Version)> = [(0, Version { number: 1, terms: @scenario.first_terms })]
+  for step in @steps {
+    if step.event.node != :museum(party) { continue }
+    var messages = step.sent.map(letter => letter.message), agreed: Version? = none
+    if step.event.cause is :delivery(_, message) { messages.push(message) }
+    for message in messages {
+      if message is :proposal(it) | :endorsement(it) {
+        endorsers.get_or_insert(it.version, Set()).add(it.party)
+        is_newer = agreements.all(((_, held)) => held.number < it.version.number)
+        if is_newer and endorsers[it.version].size == @scenario.museums.size { agreed = it.version }
+      }
+    }
+
+    expect step.agreed == agreed
+    if agreed is some(version) { agreements.push((step.event.at, version)) }
+  }
+
+  agreements
 }
 
 fn Run.check_endorsements(self, final: Version) {
@@ -98,56 +126,74 @@ fn Run.check_closing(self, deadline: Tick, final: Version) {
   expect notices.count(notice => notice.1 is :closed(_)) == 1
 }
 
-// How often a newer version than the first one filed had to be defended, and by whom.
-data Defenses { by_museum: Int = 0, by_deputy_alone: Int = 0 }
+// How many ticks are to spare, at worst, when this node's challenge for a museum reaches the
+// referee. It needs the version and the referee's notice, and then to be online for one tick. Only
+// its own links count. Returns none if the challenge may be too late.
+fn Run.slack(self, defender: Node, museum: Node, agreed_at: Tick, opened_at: Tick) -> Size? {
+  briefed_at = agreed_at + if defender == museum { 0 } else { @delay(museum, defender).most }
+  told_at = opened_at + @delay(:referee, defender).most
+  sent_at = try @next_online(defender, max(briefed_at, told_at))
+  last_chance = opened_at + @scenario.period - 1
+  Size.of(last_chance - (sent_at + @delay(defender, :referee).most))
+}
 
-// A notice or a briefing has to arrive, and then a challenge, so that's two delays.
-fn Run.check_no_rollback(self, final: Version, edit defenses: Defenses) {
+// The cases that a set of runs has to reach, or it would show little. These are ways in which a
+// newer version than the first one filed had to be defended.
+type Case =
+  | by_museum
+  | by_deputy_alone
+  | by_later_deputy_alone
+  | with_no_tick_to_spare
+  | despite_slow_link
+
+type Reached = Map<Case, Int>
+
+fn Run.check_no_rollback(self, party: Party, final: Version, edit reached: Reached) {
   (opened_at, first) = @timely_filings()[0]
-  deadline = opened_at + @scenario.period
-  slowest = max(@scenario.delay.most, @scenario.links.values().map(it => it.most).max() else 0)
-  for step in @steps {
-    held = step.agreed else continue
-    since = max(step.event.at, opened_at)
-    if since + 2 * slowest >= deadline { continue }
+  museum = Node.museum(party)
+  var defenders: List<Node> = [museum]
+  for index, deputy in @scenario.deputies {
+    if deputy.museum == party { defenders.push(:deputy(index)) }
+  }
 
-    is_present = @stays_online(step.event.node, since, deadline)
-    var has_deputy = false
-    for index, deputy in @scenario.deputies {
-      if step.event.node == :museum(deputy.museum)
-          and @stays_online(:deputy(index), since, deadline) {
-        has_deputy = true
-      }
-    }
-
-    if not is_present and not has_deputy { continue }
+  agreements = @agreements(party)
+  expect agreements.last()?.1 == @holdings[party]
+  for (agreed_at, held) in agreements {
+    slacks = defenders.map(defender => @slack(defender, museum, agreed_at, opened_at))
+    first_able = slacks.find_where(slack => slack is not none) else continue
     expect final == held or final.number > held.number
-    if held.number > first.number {
-      if is_present { defenses.by_museum += 1 } else { defenses.by_deputy_alone += 1 }
+
+    if held.number <= first.number { continue }
+    reached.increment(if first_able == 0 { :by_museum } else { :by_deputy_alone })
+    if first_able > 1 { reached.increment(:by_later_deputy_alone) }
+    if slacks.all(slack => slack is none | some(0)) { reached.increment(:with_no_tick_to_spare) }
+    if @scenario.links.any((_, delay) => delay.least >= @scenario.period) {
+      reached.increment(:despite_slow_link)
     }
   }
 }
 
-fn audit(story: Int, delays: Int, edit defenses: Defenses) {
-  run = play(invent(story), delays)
-  final = run.final else panic("an invented scenario ends with a filing")
+fn audit(text: Str, delays: Int, edit reached: Reached) {
+  run = play(text, delays)
+  final = run.final else panic("an audited scenario ends with a filing")
   filings = run.timely_filings()
   expect final == filings.max_by(filing => filing.1.number)?.1
   run.check_endorsements(final)
   run.check_closing(filings[0].0 + run.scenario.period, final)
-  run.check_no_rollback(final, edit defenses)
+  expect run.holdings.keys() == run.honest_museums()
+  for party in run.honest_museums() { run.check_no_rollback(party, final, edit reached) }
 }
 
 test "every rule holds in a random scenario" (story: Int, delays: Int) {
-  var defenses = Defenses {}
-  audit(story, delays, edit defenses)
+  var reached = Reached()
+  audit(invent(story), delays, edit reached)
 }
 
 test "every rule holds in 2,000 scenarios, in which museums and deputies often have to answer" {
   set_time_limit(120s)
-  var defenses = Defenses {}
-  for seed in 0..2000 { audit(seed, seed, edit defenses) }
-  expect defenses.by_museum >= 200 and defenses.by_deputy_alone >= 20
+  var reached = Reached()
+  for seed in 0..2000 { audit(invent(seed), seed, edit reached) }
+  expect reached[:by_museum] >= 200 and reached[:by_deputy_alone] >= 20
 }
 
 type EarlyTick = Int where 0 <= it <= 12
@@ -167,5 +213,5 @@ test "honest museums whose proposals cross all end on one new version, with no r
 
   run = play(text, seed)
   expect run.final is none
-  expect run.holdings[0].number > 1 and run.holdings.all(held => held == run.holdings[0])
+  expect run.holdings[0].number > 1 and run.holdings.all((_, held) => held == run.holdings[0])
 }
