@@ -2,6 +2,7 @@
 // nodes' code, so that a slip there isn't repeated here.
 import ./endorsements { Certificate }
 import ./inventor { invent }
+import ./ordeals { ordeal }
 import ./parser
 import ./protocol { Node, Notice, Tick }
 import ./record { Party, Version }
@@ -9,6 +10,18 @@ import ./scenario { Delay, Scenario }
 import ./simulator { Step }
 
 type Run { scenario: Scenario, steps: List<Step>, final: Version?, holdings: Map<Party, Version> }
+
+// The cases that a set of runs has to reach, or it would show little. All but the last are ways in
+// which a newer version than the first one filed had to be defended.
+type Case =
+  | by_museum
+  | by_deputy_alone
+  | by_later_deputy_alone
+  | with_no_tick_to_spare
+  | despite_slow_link
+  | rivals_split_honest_museums
+
+type Reached = Map<Case, Int>
 
 fn play(text: Str, seed: Int) -> Run {
   scenario = parser.parse(text)
@@ -103,12 +116,30 @@ fn Run.agreements(self, party: Party) -> List<(Tick, Version)> {
   agreements
 }
 
-fn Run.check_endorsements(self, final: Version) {
+fn Run.check_endorsements(self, final: Version, edit reached: Reached) {
+  var by_anyone_honest = Set<Version>()
   for party in @honest_museums() {
     versions = @endorsed_by(party)
-    expect Set.of(versions.map(version => version.number)).size == versions.size
+    expect not has_rivals(versions)
     expect versions.has(final)
+    by_anyone_honest.add_all(versions)
   }
+
+  if has_rivals(by_anyone_honest.intersection(@offers())) {
+    reached.increment(:rivals_split_honest_museums)
+  }
+}
+
+fn has_rivals(versions: Set<Version>) -> Bool {
+  Set.of(versions.map(version => version.number)).size != versions.size
+}
+
+fn Run.offers(self) -> Set<Version> {
+  Set.of(@scenario.script.filter_map(cue => if cue.action is :cheat(:offer(it, _)) {
+    it
+  } else {
+    none
+  }))
 }
 
 // The referee's last word is the close, which is said once, on the deadline.
@@ -136,17 +167,6 @@ fn Run.slack(self, defender: Node, museum: Node, agreed_at: Tick, opened_at: Tic
   last_chance = opened_at + @scenario.period - 1
   Size.of(last_chance - (sent_at + @delay(defender, :referee).most))
 }
-
-// The cases that a set of runs has to reach, or it would show little. These are ways in which a
-// newer version than the first one filed had to be defended.
-type Case =
-  | by_museum
-  | by_deputy_alone
-  | by_later_deputy_alone
-  | with_no_tick_to_spare
-  | despite_slow_link
-
-type Reached = Map<Case, Int>
 
 fn Run.check_no_rollback(self, party: Party, final: Version, edit reached: Reached) {
   (opened_at, first) = @timely_filings()[0]
@@ -178,7 +198,7 @@ fn audit(text: Str, delays: Int, edit reached: Reached) {
   final = run.final else panic("an audited scenario ends with a filing")
   filings = run.timely_filings()
   expect final == filings.max_by(filing => filing.1.number)?.1
-  run.check_endorsements(final)
+  run.check_endorsements(final, edit reached)
   run.check_closing(filings[0].0 + run.scenario.period, final)
   expect run.holdings.keys() == run.honest_museums()
   for party in run.honest_museums() { run.check_no_rollback(party, final, edit reached) }
@@ -194,6 +214,18 @@ test "every rule holds in 2,000 scenarios, in which museums and deputies often h
   var reached = Reached()
   for seed in 0..2000 { audit(invent(seed), seed, edit reached) }
   expect reached[:by_museum] >= 200 and reached[:by_deputy_alone] >= 20
+}
+
+test "every rule holds in a harsh scenario" (story: Int, delays: Int) {
+  var reached = Reached()
+  audit(ordeal(story), delays, edit reached)
+}
+
+test "every rule holds in 5,000 harsh scenarios, which reach each hard case often" {
+  set_time_limit(120s)
+  var reached = Reached()
+  for seed in 0..5000 { audit(ordeal(seed), seed, edit reached) }
+  expect Case.all.filter(case => (reached.get(case) else 0) < 50) == []
 }
 
 type EarlyTick = Int where 0 <= it <= 12
