@@ -4,7 +4,7 @@ import ./endorsements { Certificate }
 import ./inventor { invent }
 import ./ordeals { ordeal }
 import ./parser
-import ./protocol { Node, Notice, Tick }
+import ./protocol { Message, Node, Notice, Tick }
 import ./record { Party, Version }
 import ./scenario { Delay, Scenario }
 import ./simulator { Step }
@@ -193,15 +193,54 @@ fn Run.check_no_rollback(self, party: Party, final: Version, edit reached: Reach
   }
 }
 
+// Each letter arrives once and unaltered, within its link's delays or else as soon as its node is
+// back.
+fn Run.check_network(self) {
+  var posted = Map<(Node, Node, Message), List<Tick>>()
+  for step in @steps {
+    (at, node) = (step.event.at, step.event.node)
+    if step.event.cause is not :cue(_) { expect @next_online(node, at) == at }
+    if step.event.cause is :delivery(from, message) {
+      // Equal letters can't be told apart, so they're matched in order.
+      sent_at = posted[(from, node, message)].remove(0)
+      delay = @delay(from, node)
+      expect sent_at + delay.least <= at <= (@next_online(node, sent_at + delay.most) else at)
+    }
+
+    for letter in step.sent {
+      posted.get_or_insert((node, letter.to, letter.message), []).push(at)
+    }
+  }
+
+  for (from, to, _), unread in posted {
+    for sent_at in unread {
+      expect @next_online(to, sent_at + @delay(from, to).most) is none
+    }
+  }
+}
+
+// Every endorsement in an honest museum's name that's filed is one that it was seen to make.
+fn Run.check_unforged(self, party: Party) {
+  genuine = @endorsed_by(party)
+  for step in @steps {
+    :delivery(_, :filing(filed)) = step.event.cause else continue
+    expect filed.endorsements.all(it => it.party != party or genuine.has(it.version))
+  }
+}
+
 fn audit(text: Str, delays: Int, edit reached: Reached) {
   run = play(text, delays)
+  run.check_network()
   final = run.final else panic("an audited scenario ends with a filing")
   filings = run.timely_filings()
   expect final == filings.max_by(filing => filing.1.number)?.1
   run.check_endorsements(final, edit reached)
   run.check_closing(filings[0].0 + run.scenario.period, final)
   expect run.holdings.keys() == run.honest_museums()
-  for party in run.honest_museums() { run.check_no_rollback(party, final, edit reached) }
+  for party in run.honest_museums() {
+    run.check_unforged(party)
+    run.check_no_rollback(party, final, edit reached)
+  }
 }
 
 test "every rule holds in a random scenario" (story: Int, delays: Int) {

@@ -26,3 +26,23 @@ test "a node that comes back gets its mail, and then its alarm" {
   expect network.next() == Event { at: 40, node, cause: :delivery(:referee, :notice(:closed(1))) }
   expect network.next() == Event { at: 40, node, cause: :alarm }
 }
+
+test "mail that waited is read in the order sent, though it arrived in another" {
+  links = Map.of_pairs([((Node.referee, Node.museum(0)), Delay { least: 9, most: 9 })])
+  var network = Network.new(Delay { least: 1, most: 1 }, links, 0)
+  network.disconnect(:museum(0))
+  network.send(:referee, notice_for(:museum(0)))
+  network.send(:museum(1), notice_for(:museum(0)))
+  expect network.next() is none
+
+  network.reconnect(:museum(0))
+  expect network.next()?.cause is some(:delivery(:referee, _))
+  expect network.next()?.cause is some(:delivery(:museum(1), _))
+}
+
+test "every delay from the least to the most occurs" (seed: Int) {
+  var network = Network.new(Delay { least: 2, most: 5 }, Map(), seed), ticks = List<Tick>()
+  for _ in 0..200 { network.send(:referee, notice_for(:museum(0))) }
+  while network.next() is some(event) { ticks.push_unique(event.at) }
+  expect ticks == [2, 3, 4, 5]
+}
