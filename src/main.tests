@@ -119,6 +119,49 @@ test "--trace tells each step before the report" with scenarios {
   })
 }
 
+// Zero, each bit alone, and each of those negated.
+fn telling_seeds() -> List<Int> {
+  var seeds: List<Int> = [0, Int.min_value(), Int.max_value()]
+  for bit in 0..63 { seeds += [1 << bit, -(1 << bit)] }
+  seeds
+}
+
+// The report shows two delays of up to a billion ticks, which won't be the same by chance.
+const wide_delays: Str = """
+  link Oslo referee 1 1000000000
+  link Lima referee 1 1000000000
+  at 0 Oslo files
+  at 0 Lima files
+  """
+
+test "every bit of --seed changes the run, and the default is 0" with scenarios {
+  with_tool(() => {
+    input = two_museums + wide_delays
+    reports = telling_seeds().map(seed => run_command("run - --seed {seed}", input).stdout)
+    expect reports.all(text => text.contains("Final record: "))
+    expect Set.of(reports).size == reports.size
+    expect run_command("run -", input).stdout == reports[0]
+  })
+}
+
+test "every bit of invent's seed changes the scenario, beyond its title" with scenarios {
+  with_tool(() => {
+    stories =
+      telling_seeds().map(seed => run_command("invent {seed}").stdout.lines()[1..].join("\n"))
+    expect Set.of(stories).size == stories.size
+  })
+}
+
+test "the command gives the same runs for a seed as the audit sees" (seed: Int) with scenarios {
+  with_tool(() => {
+    text = invent(seed)
+    scenario = parser.parse(text)
+    expect run_command("invent {seed}") == CommandResult { stdout: text }
+    expect run_command("run - --seed {seed}", text)
+      == CommandResult { stdout: report(scenario, simulator.run(scenario, seed, _ => {})) }
+  })
+}
+
 test "what invent prints can be run" with scenarios {
   with_tool(() => {
     expect run_command("run -", run_command("invent 7").stdout).stdout.contains("Final record: ")
