@@ -87,6 +87,44 @@ test "a version that missed the deadline is pointed out, as is a skipped line" w
   })
 }
 
+// No two numbers or names that could be mixed up are the same here.
+test "each ruling names the right version and museum" with scenarios {
+  with_tool(() => {
+    script = """
+      museum Cairo dishonest
+      deputy Notary for Cairo
+      deputy Clerk for Oslo
+      link referee Clerk 1 1
+      period 30
+      at 0 Cairo offers version 4 Lima 2027-04-01 2027-04-30 to Oslo Lima
+      at 5 Cairo offers version 7 Cairo 2027-05-01 2027-05-31 to Oslo Lima
+      at 20 Lima goes offline
+      at 20 Oslo goes offline
+      at 20 Cairo files version 4
+      at 21 Cairo files version 1
+      at 30 Cairo files version 4
+      at 15 Cairo offers version 9 Oslo 2027-06-01 2027-06-30 to Oslo
+      at 31 Cairo files version 9
+      at 50 Cairo files
+      """
+
+    expect run_command("run -", input: two_museums + script) == printed("""
+      Loan of Heron, shared by Oslo, Lima, Cairo (dishonest)
+
+      Tick  Filed by        Version  Custody                          Ruling
+        22  Cairo                 4  Lima, 2027-04-01 to 2027-04-30   opens the dispute
+        23  Cairo                 1  Oslo, 2027-03-01 to 2027-03-31   refused: not newer than version 4
+        25  Clerk for Oslo        7  Cairo, 2027-05-01 to 2027-05-31  challenge upheld
+        32  Cairo                 4  Lima, 2027-04-01 to 2027-04-30   refused: not newer than version 7
+        33  Cairo                 9  Oslo, 2027-06-01 to 2027-06-30   refused: Lima didn't endorse it
+        52  Cairo                 7  Cairo, 2027-05-01 to 2027-05-31  refused: too late
+
+      The record closed at tick 52.
+      Final record: version 7 (Cairo, 2027-05-01 to 2027-05-31)
+      """)
+  })
+}
+
 test "--trace tells each step before the report" with scenarios {
   with_tool(() => {
     script = """
