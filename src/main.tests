@@ -157,6 +157,58 @@ test "--trace tells each step before the report" with scenarios {
   })
 }
 
+test "a withheld version wins, and nobody is said to have missed the deadline" with scenarios {
+  with_tool(() => {
+    input = """
+      artwork Heron
+      museum Oslo
+      museum Cairo dishonest
+      record Oslo 2027-03-01 2027-03-31
+      delay 2 2
+      at 0 Cairo offers version 4 Oslo 2027-04-01 2027-04-30 to Oslo
+      at 5 Cairo withholds
+      at 6 Oslo proposes Cairo 2027-05-01 2027-05-31
+      at 9 Oslo refuses
+      at 10 Oslo files
+      at 15 Oslo goes offline
+      at 16 Cairo files
+      at 40 Oslo comes online
+      """
+
+    expect run_command("run - --trace", input) == printed("""
+         0  Cairo proposes version 4 (Oslo, 2027-04-01 to 2027-04-30)
+         2  Oslo gets Cairo's proposal of version 4, endorses it, now holds version 4
+         4  Cairo gets Oslo's endorsement of version 4
+         5  Cairo starts withholding its endorsements
+         6  Oslo proposes version 5 (Cairo, 2027-05-01 to 2027-05-31)
+         8  Cairo gets Oslo's proposal of version 5
+         9  Oslo stops endorsing
+        10  Oslo files version 4
+        12  referee gets version 4 from Oslo, announces that version 4 stands
+        14  Oslo hears that version 4 stands
+        14  Cairo hears that version 4 stands
+        15  Oslo goes offline
+        16  Cairo files version 5
+        18  referee gets version 5 from Cairo, announces that version 5 stands
+        20  Cairo hears that version 5 stands
+        32  referee closes the record on version 5
+        34  Cairo hears that the record closed on version 5
+        40  Oslo comes online
+        40  Oslo hears that version 5 stands
+        40  Oslo hears that the record closed on version 5
+
+      Loan of Heron, shared by Oslo, Cairo (dishonest)
+
+      Tick  Filed by  Version  Custody                          Ruling
+        12  Oslo            4  Oslo, 2027-04-01 to 2027-04-30   opens the dispute
+        18  Cairo           5  Cairo, 2027-05-01 to 2027-05-31  challenge upheld
+
+      The record closed at tick 32.
+      Final record: version 5 (Cairo, 2027-05-01 to 2027-05-31)
+      """)
+  })
+}
+
 // Zero, each bit alone, and each of those negated.
 fn telling_seeds() -> List<Int> {
   var seeds: List<Int> = [0, Int.min_value(), Int.max_value()]

@@ -59,6 +59,40 @@ test "in a clash, a museum yields to an earlier one and tries again against a la
     == to_both(:proposal(endorsement(1, version(3, custodian: 1))))
 }
 
+test "a late rival doesn't revive a proposal that has been agreed or overtaken" {
+  var museum = new_museum()
+  _ = museum.decide(0, :propose(terms()))
+  if each(true, false) {
+    for party in [0, 2] { _ = museum.gets_endorsement(party, version(2)) }
+  } else {
+    _ = museum.gets_proposal(0, version(3, custodian: 1))
+  }
+
+  expect museum.gets_proposal(2, version(2, custodian: 2)).is_empty()
+}
+
+test "agreeing on a version drops the tallies that it makes useless, and keeps the later ones" {
+  var museum = new_museum()
+  for other in [version(2), version(3, custodian: 2), version(4)] {
+    _ = museum.gets_endorsement(2, other)
+  }
+
+  _ = museum.gets_proposal(0, version(3))
+  _ = museum.gets_endorsement(2, version(3))
+  _ = museum.gets_endorsement(2, version(3))
+  expect museum.latest() == version(3) and museum.tallies.keys() == [version(4)]
+}
+
+test "patience runs from the most recent endorsement, and not from one that was declined" {
+  var museum = new_museum()
+  _ = museum.gets_proposal(0, version(2), at: 5)
+  _ = museum.gets_proposal(0, version(3), at: 8)
+  _ = museum.gets_proposal(2, version(3, custodian: 2), at: 9)
+  expect museum.alarm() == 18
+  _ = museum.decide(12, :propose(terms()))
+  expect museum.alarm() == 22
+}
+
 test "a museum files its latest version, once, when its patience runs out" {
   var museum = new_museum()
   _ = museum.gets_proposal(0, version(2), at: 5)

@@ -85,6 +85,11 @@ test "what can't be done is reported" {
 
 const crooked: Str = "museum Cairo dishonest"
 
+test "a cheat's plain proposal takes the next number, and is agreed like any other" {
+  outcome = play([to_lima, "at 9 Cairo proposes Cairo 2027-03-01 2027-03-31"], crooked)
+  expect outcome.holdings.values() == List.filled(2, version(3, custodian: 2))
+}
+
 test "an old version is beaten by the museums that hold a newer one" {
   outcome = play([to_lima, "at 10 Cairo files version 1"], crooked)
   expect outcome.docket() == [
