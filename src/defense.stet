@@ -39,6 +39,7 @@ spec fn Diary.defends(self, number: Int, museums: Int) -> Bool {
   @heard.is_empty() or @heard_of_close() or @secures(number, museums)
 }
 
+// Whether what the watcher believes about the dispute really happened.
 spec fn Diary.bears_out(self, watcher: Watcher) -> Bool {
   if watcher.is_closed { return @heard_of_close() }
   match watcher.to_beat {
@@ -62,9 +63,9 @@ pub fn museum_does_its_part(
   party = signer.party()
   var museum = Museum.new(signer, roster, patience, first), diary = Diary {}
   for (now, input) in life {
-    invariant museum.roster == roster and museum.signer.party() == party
-    invariant museum.watcher.museums == roster.museums
     invariant diary.bears_out(museum.watcher)
+
+    // Deputies start with the first version, so only later ones have to be sent.
     invariant museum.watcher.latest == first or museum.briefs_deputies(diary.sent)
 
     if input is :mail(mail) { diary.note(mail) }
@@ -80,12 +81,11 @@ pub fn museum_does_its_part(
     held.version == museum.latest()
       and endorsed_by_all(held, roster.museums)
       and diary.defends(held.version.number, roster.museums)
-      and every deputy,
-    principal in roster.deputies {
-      if principal == party and held != first {
-        diary.sent.has(Letter { to: :deputy(deputy), message: :briefing(held) })
-      }
-    },
+      and every deputy in 0..roster.deputies.size {
+        if roster.deputies[deputy] == party and held != first {
+          diary.sent.has(Letter { to: :deputy(deputy), message: :briefing(held) })
+        }
+      },
   )
 }
 
