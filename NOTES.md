@@ -15,11 +15,13 @@
 3. An honest museum never endorses two different versions with one number.
 4. A closed record never reopens or changes.
 5. Nobody can make an endorsement in another museum's name.
-6. An honest museum is never rolled back to before a version that it holds, as long as it or its
-   deputy is online and the messages have time to arrive.
+6. An honest museum is never rolled back to before a version that it holds, as long as it or any one
+   of its deputies is online and the messages on that node's own links have time to arrive.
 
 ## Other rules
 - A filing that arrives on the deadline's own tick is too late.
+- Within a tick, the script's lines come first, in the order written, then the mail, and last a
+  museum's giving up.
 - An invalid filing is listed, but doesn't open a dispute. Nobody is penalized for one, or for
   filing an old version.
 - Of two valid versions with one number, which takes every museum being dishonest, the first stands.

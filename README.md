@@ -66,22 +66,43 @@ anything, and never challenges unless the script says so. NOTES.md has the finer
   dispute is open.
 - The deadline is one period after the dispute opens, and never moves. No filing and no passing of
   time reopens or changes a closed record.
-- An honest museum's signer never endorses two different versions with one number. So, given that
-  its endorsements aren't forged, two valid versions with one number are the same.
+- The reason that the referee records for each ruling is true. It sends every museum and deputy a
+  true notice of each version that comes to stand, and of the close.
+- An honest museum never endorses two different versions with one number, version 1 included. That's
+  proved of its signer, and a run is proved to give it one seal, which only the signer uses. So,
+  given that its endorsements aren't forged, two valid versions with one number are the same.
 - The watcher that keeps the latest version for an honest museum or a deputy only holds a valid one,
   and never goes back to an older one.
+- Whatever mail it gets, in any order, an honest museum sends each new version that it holds to every
+  one of its deputies.
+- From when it hears of a dispute until it hears of the close, an honest museum has always sent the
+  referee a valid version as new as the one that it holds, or been told that one as new stands. The
+  same goes for a deputy, and every valid version that it has been briefed on.
+
+Apart from the seals, each proof stops at the edge of one node: it says what the node sends, and not
+that the simulator carries it or that it arrives in time. The referee's stop at its docket, and don't
+cover the printed report.
 
 **Enforced by the compiler:** only a seal can make an endorsement, only the simulator can issue a
-seal, and an honest museum can only use its seal through its signer.
+seal, and only a signer or a dishonest museum can use one.
 
-**Only tested:** the rest of the museums' behavior, the network, reading scenarios and the report.
-That includes the rule that nobody honest is rolled back. An audit of 2,000 random runs checks that
-a version that an honest museum holds is final or superseded, provided that both the version and the
-dispute come more than two of the longest delays before the deadline, and that the museum or its
-deputy is online from then on. It checks the first four rules in NOTES.md on the same runs.
+**Checked at run time:** that version 1 is unanimous, and that the referee's clock never goes back.
+
+**Only tested:** the rest of the museums' behavior (what they agree to endorse, counting
+endorsements, clashes and patience), the simulator and its network, seeds, reading scenarios, the
+report and the trace.
+
+So the whole rule that nobody honest is rolled back is only tested too. An audit checks that a version
+that an honest museum holds is final or superseded, provided that the museum or any one of its
+deputies is online for a tick at which the version and the referee's notice must have reached it, and
+from which its challenge must arrive before the deadline. Only the longest delays of that node's own
+links count. The audit covers 2,000 scenarios from `invent`, and 5,000 harsher ones with several
+deputies for a museum, rival versions offered to different museums, and any link slow. It checks the
+other five rules in NOTES.md and every delivery on the same runs, which have at most five museums.
 
 ## The code
 The nodes' rules use no I/O, and are in src/museum.stet, src/watcher.stet (a deputy) and
 src/referee.stet. src/cheat.stet is the dishonest museum. src/simulator.stet drives them all over
-src/network.stet. Each version takes a message between every pair of museums, so one version among
-1,000 museums takes about 1.5 s and 370 MB.
+src/network.stet. src/defense.stet has the proofs about a node's whole life, and isn't part of the
+program. Each version takes a message between every pair of museums, so one version among 1,000
+museums takes about 1.5 s and 370 MB.
