@@ -125,6 +125,28 @@ test "each ruling names the right version and museum" with scenarios {
   })
 }
 
+test "a museum whose endorsement is still on its way isn't said to have declined" with scenarios {
+  with_tool(() => {
+    script = """
+      museum Cairo dishonest
+      at 0 Cairo proposes Lima 2027-04-01 2027-04-30  # The others endorse it at tick 2.
+      at 3 Cairo files version 2
+      at 9 Oslo files
+      """
+
+    expect run_command("run -", input: two_museums + script) == printed("""
+      Loan of Heron, shared by Oslo, Lima, Cairo (dishonest)
+
+      Tick  Filed by  Version  Custody                         Ruling
+         5  Cairo           2  Lima, 2027-04-01 to 2027-04-30  refused: lacks Oslo's endorsement
+        11  Oslo            2  Lima, 2027-04-01 to 2027-04-30  opens the dispute
+
+      The record closed at tick 31.
+      Final record: version 2 (Lima, 2027-04-01 to 2027-04-30)
+      """)
+  })
+}
+
 test "--trace tells each step before the report" with scenarios {
   with_tool(() => {
     script = """
