@@ -6,12 +6,19 @@ import ./ordeals { ordeal }
 import ./parser
 import ./protocol { Message, Node, Notice, Tick }
 import ./record { Party, Version }
+import ./report { report }
 import ./scenario { Delay, Scenario }
 import ./simulator { Step }
 
-type Run { scenario: Scenario, steps: List<Step>, final: Version?, holdings: Map<Party, Version> }
+type Run {
+  scenario: Scenario,
+  steps: List<Step>,
+  final: Version?,
+  holdings: Map<Party, Version>,
+  report: Text,
+}
 
-// The cases that a set of runs has to reach, or it would show little. All but the last are ways in
+// The cases that a set of runs has to reach, or it would show little. The first five are ways in
 // which a newer version than the first one filed had to be defended.
 type Case =
   | by_museum
@@ -20,6 +27,7 @@ type Case =
   | with_no_tick_to_spare
   | despite_slow_link
   | rivals_split_honest_museums
+  | final_version_once_refused_as_incomplete
 
 type Reached = Map<Case, Int>
 
@@ -27,7 +35,8 @@ fn play(text: Str, seed: Int) -> Run {
   scenario = parser.parse(text)
   var steps = List<Step>()
   outcome = simulator.run(scenario, seed, step => steps.push(step))
-  Run { scenario, steps, final: outcome.referee.final_version(), holdings: outcome.holdings }
+  final = outcome.referee.final_version()
+  Run { scenario, steps, final, holdings: outcome.holdings, report: report(scenario, outcome) }
 }
 
 fn Run.honest_museums(self) -> List<Party> {
@@ -54,11 +63,13 @@ fn Run.endorsed_by(self, party: Party) -> Set<Version> {
   versions
 }
 
+fn bears_endorsement(filed: Certificate, party: Party) -> Bool {
+  filed.endorsements.any(it => it.party == party and it.version == filed.version)
+}
+
 fn Run.is_valid(self, filed: Certificate) -> Bool {
   for party in 0..@scenario.museums.size {
-    if not filed.endorsements.any(it => it.party == party and it.version == filed.version) {
-      return false
-    }
+    if not bears_endorsement(filed, party) { return false }
   }
 
   true
@@ -228,6 +239,78 @@ fn Run.check_unforged(self, party: Party) {
   }
 }
 
+fn Run.custody(self, version: Version) -> Text {
+  terms = version.terms
+  "{@scenario.museums[terms.custodian].name}, {terms.from} to {terms.until}"
+}
+
+fn Run.filer(self, node: Node) -> Text {
+  match node {
+    :museum(party) => @scenario.museums[party].name
+    :deputy(index) => {
+      deputy = @scenario.deputies[index]
+      "{deputy.name} for {@scenario.museums[deputy.museum].name}"
+    }
+    :referee => panic("the referee doesn't file")
+  }
+}
+
+// All that the report could truthfully say of a filing. `standing` is the number that it had to
+// beat.
+fn Run.true_rulings(self, filed: Certificate, standing: Int?, is_late: Bool) -> List<Text> {
+  if is_late { return ["refused: too late"] }
+  if @is_valid(filed) {
+    to_beat = standing else return ["opens the dispute"]
+    if filed.version.number > to_beat { return ["challenge upheld"] }
+    return ["refused: not newer than version {to_beat}"]
+  }
+
+  var rulings = List<Text>()
+  for party, museum in @scenario.museums {
+    if bears_endorsement(filed, party) { continue }
+    rulings.push("refused: lacks {museum.name}'s endorsement")
+    if not @endorsed_by(party).has(filed.version) {
+      rulings.push("refused: {museum.name} didn't endorse it")
+    }
+  }
+
+  rulings
+}
+
+// The report has a row for each filing that reached the referee, and each row is true.
+fn Run.check_printed_docket(self, deadline: Tick, edit reached: Reached) {
+  table = @report.split_text("\n\n").first_where(section => section.starts_with("Tick"))
+    else panic("the report has no table of filings")
+  var rows = table.lines()[1..].map(row => row.words().list().join(" ")), standing: Int? = none
+  for step in @steps {
+    :delivery(from, :filing(filed)) = step.event.cause else continue
+    (at, version) = (step.event.at, filed.version)
+    row = rows.remove(0)
+    facts = "{at} {@filer(from)} {version.number} {@custody(version)}"
+    expect @true_rulings(filed, standing, at >= deadline).map(it => "{facts} {it}").has(row)
+
+    if @is_valid(filed) {
+      standing = max(standing else version.number, version.number)
+    } else if version == @final and at < deadline {
+      reached.increment(:final_version_once_refused_as_incomplete)
+    }
+  }
+
+  expect rows.is_empty()
+}
+
+fn Run.check_printed_conclusion(self, deadline: Tick, final: Version) {
+  var ending = "\n\nThe record closed at tick {deadline}.\n"
+  ending.add("Final record: version {final.number} ({@custody(final)})\n")
+  for party, held in @holdings {
+    if held.number <= final.number { continue }
+    name = @scenario.museums[party].name
+    ending.add("{name} holds version {held.number}, which didn't reach the referee in time.\n")
+  }
+
+  expect @report.ends_with(ending)
+}
+
 fn audit(text: Str, delays: Int, edit reached: Reached) {
   run = play(text, delays)
   run.check_network()
@@ -235,7 +318,10 @@ fn audit(text: Str, delays: Int, edit reached: Reached) {
   filings = run.timely_filings()
   expect final == filings.max_by(filing => filing.1.number)?.1
   run.check_endorsements(final, edit reached)
-  run.check_closing(filings[0].0 + run.scenario.period, final)
+  deadline = filings[0].0 + run.scenario.period
+  run.check_closing(deadline, final)
+  run.check_printed_docket(deadline, edit reached)
+  run.check_printed_conclusion(deadline, final)
   expect run.holdings.keys() == run.honest_museums()
   for party in run.honest_museums() {
     run.check_unforged(party)
