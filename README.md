@@ -15,7 +15,7 @@ The first run prints:
     Loan of The Blue Heron, shared by Oslo, Lima, Cairo (dishonest)
 
     Tick  Filed by         Version  Custody                          Ruling
-      27  Cairo                  3  Cairo, 2027-11-01 to 2028-02-29  refused: Oslo didn't endorse it
+      27  Cairo                  3  Cairo, 2027-11-01 to 2028-02-29  refused: lacks Oslo's endorsement
       31  Cairo                  1  Cairo, 2027-03-01 to 2027-06-30  opens the dispute
       33  Notary for Lima        3  Lima, 2027-11-01 to 2028-02-29   challenge upheld
       63  Oslo                   3  Lima, 2027-11-01 to 2028-02-29   refused: too late

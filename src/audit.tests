@@ -267,10 +267,8 @@ fn Run.true_rulings(self, filed: Certificate, standing: Int?, is_late: Bool) -> 
 
   var rulings = List<Text>()
   for party, museum in @scenario.museums {
-    if bears_endorsement(filed, party) { continue }
-    rulings.push("refused: lacks {museum.name}'s endorsement")
-    if not @endorsed_by(party).has(filed.version) {
-      rulings.push("refused: {museum.name} didn't endorse it")
+    if not bears_endorsement(filed, party) {
+      rulings.push("refused: lacks {museum.name}'s endorsement")
     }
   }
 

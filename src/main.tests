@@ -36,7 +36,7 @@ test "README.md's example, in which a deputy answers an old version" with scenar
       Loan of The Blue Heron, shared by Oslo, Lima, Cairo (dishonest)
 
       Tick  Filed by         Version  Custody                          Ruling
-        27  Cairo                  3  Cairo, 2027-11-01 to 2028-02-29  refused: Oslo didn't endorse it
+        27  Cairo                  3  Cairo, 2027-11-01 to 2028-02-29  refused: lacks Oslo's endorsement
         31  Cairo                  1  Cairo, 2027-03-01 to 2027-06-30  opens the dispute
         33  Notary for Lima        3  Lima, 2027-11-01 to 2028-02-29   challenge upheld
         63  Oslo                   3  Lima, 2027-11-01 to 2028-02-29   refused: too late
@@ -116,7 +116,7 @@ test "each ruling names the right version and museum" with scenarios {
         23  Cairo                 1  Oslo, 2027-03-01 to 2027-03-31   refused: not newer than version 4
         25  Clerk for Oslo        7  Cairo, 2027-05-01 to 2027-05-31  challenge upheld
         32  Cairo                 4  Lima, 2027-04-01 to 2027-04-30   refused: not newer than version 7
-        33  Cairo                 9  Oslo, 2027-06-01 to 2027-06-30   refused: Lima didn't endorse it
+        33  Cairo                 9  Oslo, 2027-06-01 to 2027-06-30   refused: lacks Lima's endorsement
         52  Cairo                 7  Cairo, 2027-05-01 to 2027-05-31  refused: too late
 
       The record closed at tick 52.

@@ -92,6 +92,9 @@ fn Ordeal.write_trick(edit self, at: Tick, name: Str) {
         chosen = @rng.sample(@museums, @rng.between(1, @museums.size)).join(" ")
         @write(at, name, "offers version {offered} {rival} to {chosen}")
       }
+
+      // It may file that number before all the answers are in.
+      if @rng.chance(0.5) { @write(at + @rng.below(4), name, "files version {offered}") }
     }
   }
 }

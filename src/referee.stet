@@ -10,7 +10,7 @@ pub type Ruling =
   | opened
   | upheld
   | not_newer(standing: Number)
-  | not_endorsed(missing: Party)
+  | not_endorsed(missing: Party)  // Missing from the filing, though it may have been made.
   | not_entitled
   | too_late
 

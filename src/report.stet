@@ -58,7 +58,7 @@ fn ruling(scenario: Scenario, entry: Entry) -> Text {
     :opened => "opens the dispute"
     :upheld => "challenge upheld"
     :not_newer(standing) => "refused: not newer than version {standing}"
-    :not_endorsed(party) => "refused: {scenario.name_of(:museum(party))} didn't endorse it"
+    :not_endorsed(party) => "refused: lacks {scenario.name_of(:museum(party))}'s endorsement"
     :not_entitled => "refused: not entitled to file"
     :too_late => "refused: too late"
   }
