@@ -19,6 +19,22 @@ grep -qxF 'Final record: version 2 (M2, 2027-04-01 to 2027-04-30)' out
 scenario 3 100000 | "$PROGRAM" run - > out
 grep -qxF 'Final record: version 100001 (M2, 2027-04-01 to 2027-04-30)' out
 
+# A museum comes back to 200,000 proposals. This and the next take about two seconds each.
+{
+  scenario 3 200000 | sed '$d'
+  echo 'delay 2 2'
+  echo 'at 0 M2 goes offline'
+  echo 'at 2000000 M2 comes online'
+} | timeout 40 "$PROGRAM" run - > out
+grep -qxF 'M2 holds version 200001 (M2, 2027-04-01 to 2027-04-30)' out
+
+# A cheat files each of 100,000 old versions.
+{
+  scenario 3 100000
+  seq 100000 | sed 's/^/at 1000000 M3 files version /'
+} | timeout 40 "$PROGRAM" run - > out
+grep -qxF 'Final record: version 100001 (M2, 2027-04-01 to 2027-04-30)' out
+
 # The longest times that a scenario can name add up without overflow.
 {
   scenario 3 0 | sed '$d'
