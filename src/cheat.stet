@@ -21,7 +21,10 @@ pub unique type Cheat {
   seal: Seal,
   roster: Roster,
   seen: Map<Version, Map<Party, Endorsement>> = Map(),
+  // For each number, the version with the most endorsements, or in a tie the first one seen.
+  leaders: Map<Number, Version> = Map(),
   highest: Int = 0,
+  highest_agreed: Number = 1,
   is_withholding: Bool = false,
 }
 
@@ -84,20 +87,24 @@ fn Cheat.hoard(edit self, endorsement: Endorsement) {
   version = endorsement.version
   @seen.get_or_insert(version, Map())[endorsement.party] = endorsement
   @highest = max(@highest, version.number)
+  if @seen[version].size == @roster.museums {
+    @highest_agreed = max(@highest_agreed, version.number)
+  }
+
+  leader = @leaders.get(version.number) else version
+  if @rank(version) >= @rank(leader) { @leaders[version.number] = version }
+}
+
+fn Cheat.rank(self, version: Version) -> (Int, Int) {
+  position = @seen.position(version) else panic("only a version that it has seen is ranked")
+  (@seen.value_at(position).size, -position)
 }
 
 fn Cheat.latest(self) -> Certificate {
-  agreed =
-    @seen.filter_map((version, by) => if by.size == @roster.museums { version } else { none })
-  @certificate_of(agreed.max_by(version => version.number) else panic("the first one was agreed"))
+  @best_numbered(@highest_agreed) else panic("the first one was agreed")
 }
 
-// Of the versions with this number, returns the one with the most endorsements.
 fn Cheat.best_numbered(self, number: Number) -> Certificate? {
-  rivals = @seen.keys().filter(version => version.number == number)
-  @certificate_of(try rivals.max_by(version => @seen[version].size))
-}
-
-fn Cheat.certificate_of(self, version: Version) -> Certificate {
+  version = try @leaders.get(number)
   Certificate { version, endorsements: @seen[version].values() }
 }

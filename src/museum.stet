@@ -1,4 +1,5 @@
 // The rules that an honest museum follows.
+import sorted { SortedMap }
 import ./endorsements { Certificate, Endorsement }
 import ./protocol { Letter, Message, Node, Roster, Tick }
 import ./record { Number, Party, Terms, Version }
@@ -20,7 +21,8 @@ pub unique type Museum {
   patience: Size,  // How many ticks it waits for a version that it endorsed to be agreed.
   pub readonly signer: Signer,
   pub readonly watcher: Watcher,
-  tallies: Map<Version, Map<Party, Endorsement>> = Map(),  // Those of versions not yet agreed.
+  // The endorsements of versions not yet agreed.
+  tallies: SortedMap<Number, Map<Terms, Map<Party, Endorsement>>> = SortedMap(),
   proposed: Version? = none,
   endorsed_at: Tick = 0,
   is_refusing: Bool = false,
@@ -142,12 +144,15 @@ fn Museum.tally(edit self, endorsement: Endorsement) -> List<Letter> {
 
   version = endorsement.version
   if version.number <= @watcher.number() or endorsement.party >= @roster.museums { return [] }
-  edit tally = @tallies.get_or_insert(version, Map())
+  edit tally = @tallies.get_or_insert(version.number, Map()).get_or_insert(version.terms, Map())
   tally[endorsement.party] = endorsement
   if tally.size < @roster.museums { return [] }
 
   agreed = Certificate { version, endorsements: tally.values() }
-  @tallies.retain((pending, _) => pending.number > version.number)
+  while @tallies.first() is some(lowest) and lowest.key <= version.number {
+    _ = @tallies.pop_first()
+  }
+
   var letters = @watcher.keep(agreed)
   for deputy, museum in @roster.deputies {
     if museum == @signer.party() {

@@ -80,7 +80,7 @@ test "agreeing on a version drops the tallies that it makes useless, and keeps t
   _ = museum.gets_proposal(0, version(3))
   _ = museum.gets_endorsement(2, version(3))
   _ = museum.gets_endorsement(2, version(3))
-  expect museum.latest() == version(3) and museum.tallies.keys() == [version(4)]
+  expect museum.latest() == version(3) and museum.tallies.keys() == [4]
 }
 
 test "patience runs from the most recent endorsement, and not from one that was declined" {

@@ -1,6 +1,6 @@
 #!/bin/sh
 # Tests that no action of the built program, $PROGRAM, gets slower as versions pile up, whether
-# they're agreed, waiting or rivals. A case takes about a second, and would take minutes if each
+# they're agreed, waiting or rivals. A case takes a few seconds, and would take minutes if each
 # step looked through the pile.
 set -eu
 count=100000
