@@ -84,7 +84,12 @@ pub type Referee {
 
   claim every method { @roster == old @roster and @period == old @period }
 
-pub fn Referee.new(roster: Roster, period: Period) -> Referee { Referee { roster, period } }
+pub fn Referee.new(roster: Roster, period: Period) -> Referee {
+  claim result.roster == roster and result.period == period
+  claim result.dispute is none and result.docket.is_empty()
+
+  Referee { roster, period }
+}
 
 // Returns none until the record has closed, which it does on the stroke of the deadline.
 pub fn Referee.final_version(self) -> Version? {

@@ -45,6 +45,15 @@ pub fn run<E>(scenario: Scenario, seed: Int, observe: fn(Step) fails E) -> Outco
   ]
   claim never uses Seal.endorse except [Signer.endorse, Cheat.endorse, Cheat.play]
 
+  // A run has one referee, who goes by the scenario's period and by all of its museums and
+  // deputies.
+  claim before Referee.new(_, _) { not Referee.new called } except [observe]
+  claim if succeeds {
+    result.referee.period == scenario.period
+      and result.referee.roster.museums == scenario.museums.size
+      and result.referee.roster.deputies.size == scenario.deputies.size
+  }
+
   var simulation = Simulation.new(scenario, seed)
   while simulation.network.next() is some(event) { observe(simulation.handle(event)) }
 
