@@ -27,6 +27,7 @@ type Case =
   | with_no_tick_to_spare
   | despite_slow_link
   | rivals_split_honest_museums
+  | gave_up_waiting
   | final_version_once_refused_as_incomplete
 
 type Reached = Map<Case, Int>
@@ -204,6 +205,28 @@ fn Run.check_no_rollback(self, party: Party, final: Version, edit reached: Reach
   }
 }
 
+// A museum isn't left waiting for a version that never comes. By the time that it's out of patience
+// and online, it has gone to the referee or heard from it.
+fn Run.check_giving_up(self, party: Party, edit reached: Reached) {
+  own = @steps.filter(step => step.event.node == :museum(party))
+  last_endorsement = own.last_where(step => {
+    step.sent.any(letter => letter.message is :proposal(_) | :endorsement(_))
+  }) else return
+
+  due = @next_online(:museum(party), last_endorsement.event.at + @scenario.patience) else return
+  if own.first_where(step => step.event.cause is :alarm and not step.sent.is_empty()) is some(it) {
+    expect it.event.at == due
+    reached.increment(:gave_up_waiting)
+  }
+
+  if @endorsed_by(party).all(version => version.number <= @holdings[party].number) { return }
+  first_contact = own.first_where(step => {
+    step.event.cause is :delivery(:referee, _) or step.sent.any(letter => letter.to is :referee)
+  })
+
+  expect first_contact is some(step) and step.event.at <= due
+}
+
 // Each letter arrives once and unaltered, within its link's delays or else as soon as its node is
 // back.
 fn Run.check_network(self) {
@@ -323,6 +346,7 @@ fn audit(text: Str, delays: Int, edit reached: Reached) {
   expect run.holdings.keys() == run.honest_museums()
   for party in run.honest_museums() {
     run.check_unforged(party)
+    run.check_giving_up(party, edit reached)
     run.check_no_rollback(party, final, edit reached)
   }
 }

@@ -4,7 +4,7 @@ import ./endorsements { Certificate, Endorsement }
 import ./protocol { Letter, Message, Node, Roster, Tick }
 import ./record { Number, Party, Terms, Version }
 import ./signer { Signer }
-import ./watcher { Watcher, notice_in }
+import ./watcher { Watcher, files, notice_in }
 
 // What a museum's staff can tell it to do.
 pub type Decision = propose(Terms) | file | refuse
@@ -55,6 +55,9 @@ pub fn Museum.decide(edit self, now: Tick, decision: Decision) -> List<Letter> {
   claim if @watcher.latest != old @watcher.latest { succeeds and @briefs_deputies(result) }
   claim @watcher.keeps_track(old @watcher, none, if succeeds { result } else { [] })
 
+  // Nothing stops it from going to the referee.
+  claim if decision is :file { succeeds and files(result, old @watcher.latest) }
+
   match decision {
     :propose(terms) => @propose(now, terms)
     :file => @watcher.file()
@@ -88,6 +91,15 @@ pub fn Museum.alarm(self) -> Tick? {
 pub fn Museum.wake(edit self, now: Tick) -> List<Letter> {
   claim @watcher.latest == old @watcher.latest
   claim @watcher.keeps_track(old @watcher, none, result)
+
+  // It gives up just when it has waited out its patience for a version, and knows of no dispute.
+  spec is_waiting = old @signer.highest > old @watcher.latest.version.number
+  spec is_unaware = old @watcher.to_beat is none and not old @watcher.is_closed
+  claim if is_waiting and is_unaware and now >= @endorsed_at + @patience {
+    files(result, @watcher.latest)
+  } else {
+    result.is_empty()
+  }
 
   if @alarm() is some(due) and now >= due { @watcher.file() } else { [] }
 }
