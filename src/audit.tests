@@ -375,6 +375,13 @@ test "every rule holds in 5,000 harsh scenarios, which reach each hard case ofte
   expect Case.all.filter(case => (reached.get(case) else 0) < 50) == []
 }
 
+test "every rule holds in 300 harsh scenarios with 6 to 20 museums" {
+  set_time_limit(120s)
+  var reached = Reached()
+  for seed in 0..300 { audit(ordeal(seed, 6, 20), seed, edit reached) }
+  expect reached[:by_museum] >= 100 and reached[:by_deputy_alone] >= 10
+}
+
 type EarlyTick = Int where 0 <= it <= 12
 type City = oslo | lima | cairo | kyoto
 data Proposal { at: EarlyTick, by: City, custodian: City }

@@ -14,9 +14,10 @@ type Ordeal {
 
 const last_tick = 60
 
-pub fn ordeal(seed: Int) -> Text {
+pub fn ordeal(seed: Int, fewest_museums: Size = 2, most_museums: Size = 4) -> Text {
   var it = Ordeal { rng: random.new(seed), lines: ["artwork Heron"] }
-  it.write_members()
+  museums = it.rng.between(fewest_museums, most_museums)
+  it.write_members(museums)
   it.write_settings()
   it.write_moves()
   it.write_outages()
@@ -24,8 +25,8 @@ pub fn ordeal(seed: Int) -> Text {
   it.lines.join("\n")
 }
 
-fn Ordeal.write_members(edit self) {
-  for party in 0..@rng.between(2, 4) {
+fn Ordeal.write_members(edit self, museums: Int) {
+  for party in 0..museums {
     name = "M{party}"
     @museums.push(name)
     if @rng.chance(0.4) { @cheats.push(name) }
