@@ -28,8 +28,9 @@
 - If nobody files, the record stays open, and the report gives each honest museum's latest version.
 - An honest museum endorses any proposal whose number is above all that it has endorsed. It doesn't
   judge the terms, beyond the custodian being a party. Numbers can be skipped.
-- When honest proposals clash on a number, the museum that's listed first proposes again under the
-  next number, and the other's proposal is dropped.
+- When two honest proposals clash on a number, the museum that's listed first proposes again under
+  the next number, and the other's proposal is dropped. When more clash, any but the last one listed
+  may try again, and the delays decide whose terms win. The report doesn't list a dropped proposal.
 - An honest museum stops endorsing once it has filed or heard of a dispute. A version that it had
   already endorsed can still be completed, and it then presents that one too.
 - A museum's patience runs from its most recent endorsement.

@@ -27,15 +27,15 @@ A scenario and a seed always give the same run. The exit code is 0 whoever wins,
 command line or scenario.
 
 ## Scenarios
-Each line is one statement. `#` begins a comment, and a name with spaces or an apostrophe goes in
-double quotes. Declare a name before you use it. Time is in ticks, and no line may give more than a
-billion.
+Each line is one statement, and is split into words as in a shell. A `#` at the start of a word
+begins a comment, and a name with spaces, an apostrophe or a backslash goes in double quotes. Declare
+a name before you use it. Time is in ticks, and no line may give more than a billion.
 
 | Line | Meaning |
 |-|-|
 | `artwork TITLE` | What's on loan. Required. |
 | `museum NAME [dishonest]` | A party. There are at least two. |
-| `deputy NAME for MUSEUM` | Gets each version that the museum sees agreed, and challenges for it. |
+| `deputy NAME for MUSEUM` | Gets each version that an honest museum sees agreed, and challenges for it. |
 | `record CUSTODIAN FROM UNTIL` | Version 1, which all have endorsed. Dates look like 2027-03-01. Required. |
 | `period TICKS` | How long a dispute stays open. The default is 20. |
 | `patience TICKS` | How long a museum waits for a version that it endorsed to be agreed, before it files its latest. The default is 20. |

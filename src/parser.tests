@@ -36,6 +36,17 @@ test "every kind of line is read" {
   }
 }
 
+fn name_in(line: Str) -> Text { parse(opening + line).museums[2].name }
+
+test name_in {
+  "museum Kyoto # dishonest" => "Kyoto"
+  "museum Gallery#5"         => "Gallery#5"
+  `museum "Gallery #5"`      => "Gallery #5"
+  `museum "Musée d'Orsay"`   => "Musée d'Orsay"
+  `museum 'The "Met"'`       => `The "Met"`
+  `museum La\ Paz`           => "La Paz"
+}
+
 fn complaint(line: Str) -> Text {
   _ = parse(opening + line) catch mistake {
     expect mistake.line == 5 + line.lines().size

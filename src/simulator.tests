@@ -45,6 +45,23 @@ test "when all three propose at once, they settle on the first one's terms" {
   expect outcome.docket().is_empty()
 }
 
+test "in a clash of three, the second museum's retry can overtake the first one's proposal" {
+  script = [
+    "link Cairo Oslo 9 9",
+    "link Lima Oslo 1 6",
+    "at 0 Cairo proposes Cairo 2027-03-01 2027-03-31",
+    "at 0 Lima proposes Lima 2027-03-01 2027-03-31",
+    "at 0 Oslo proposes Oslo 2027-03-01 2027-03-31",
+  ]
+  scenario = Scenario { ..loan(script, "museum Cairo"), patience: 99 }
+  var winners = Set<Party>()
+  for seed in 0..100 {
+    winners.add(run(scenario, seed, _ => {}).holdings[0].terms.custodian)
+  }
+
+  expect winners.keys().sorted() == [0, 1]
+}
+
 test "when a museum vanishes or refuses, the others close on the last agreed version" {
   outcome = play([
     to_lima,
