@@ -8,6 +8,15 @@
   open a dispute.
 - **What about a version whose last endorsement was withheld?** Everyone did endorse it, so it wins
   if its holder files it in time, though no honest museum saw it completed.
+- **Should a deputy collect endorsements too?** It only gets what its museum saw completed. So if the
+  honest museums go offline just after endorsing, a cheat can close on the version before, though a
+  deputy is online. Sending endorsements to deputies would stop that.
+- **Should a period that's too short to answer in be refused?** It's allowed. If it's no longer than a
+  message's trip from the referee and back, an old version wins though everyone is online.
+- **Should numbers have to be consecutive, or nearly?** They needn't be, so a cheat can offer the
+  largest one, after which nobody can propose. Museums can still file.
+- **Should the first museum listed always win a clash?** With three or more proposals it may not, as
+  below. Taking turns at the numbers would avoid clashes, but would change the versions' numbers.
 
 ## Rules that must always hold
 1. A version counts only if every museum endorsed exactly that number and those contents.

@@ -24,7 +24,7 @@ The first run prints:
     Final record: version 3 (Lima, 2027-11-01 to 2028-02-29)
 
 A scenario and a seed always give the same run. The exit code is 0 whoever wins, and 2 for a bad
-command line or scenario.
+command line or scenario, or for output that can't be written.
 
 ## Scenarios
 Each line is one statement, and is split into words as in a shell. A `#` at the start of a word
@@ -66,6 +66,7 @@ anything, and never challenges unless the script says so. NOTES.md has the finer
   dispute is open.
 - The deadline is one period after the dispute opens, and never moves. No filing and no passing of
   time reopens or changes a closed record.
+- A run makes one referee, with the scenario's period and its numbers of museums and deputies.
 - The reason that the referee records for each ruling is true. It sends every museum and deputy a
   true notice of each version that comes to stand, and of the close.
 - An honest museum never endorses two different versions with one number, version 1 included. That's
@@ -75,13 +76,16 @@ anything, and never challenges unless the script says so. NOTES.md has the finer
   and never goes back to an older one.
 - Whatever mail it gets, in any order, an honest museum sends each new version that it holds to every
   one of its deputies.
+- An honest museum files its latest version whenever it decides to. It also does so if it's woken
+  after its patience has run out, while a version that it endorsed is newer than the one that it holds
+  and it knows of no dispute. Starting that clock and waking it on time are only tested.
 - From when it hears of a dispute until it hears of the close, an honest museum has always sent the
   referee a valid version as new as the one that it holds, or been told that one as new stands. The
   same goes for a deputy, and every valid version that it has been briefed on.
 
-Apart from the seals, each proof stops at the edge of one node: it says what the node sends, and not
-that the simulator carries it or that it arrives in time. The referee's stop at its docket, and don't
-cover the printed report.
+Apart from making the seals and the referee, each proof stops at the edge of one node: it says what
+the node sends, and not that the simulator carries it or that it arrives in time. The referee's stop
+at its docket, and don't cover the printed report.
 
 **Enforced by the compiler:** only a seal can make an endorsement, only the simulator can issue a
 seal, and only a signer or a dishonest museum can use one.
@@ -97,12 +101,14 @@ that an honest museum holds is final or superseded, provided that the museum or 
 deputies is online for a tick at which the version and the referee's notice must have reached it, and
 from which its challenge must arrive before the deadline. Only the longest delays of that node's own
 links count. The audit covers 2,000 scenarios from `invent`, and 5,000 harsher ones with several
-deputies for a museum, rival versions offered to different museums, and any link slow. It checks the
-other five rules in NOTES.md and every delivery on the same runs, which have at most five museums.
+deputies for a museum, rival versions offered to different museums, and any link slow. Those have at
+most five museums, and 300 more have 6 to 20. On the same runs it checks the other five rules in
+NOTES.md, every delivery, that museums give up on time, and the report's filings and conclusion.
 
 ## The code
 The nodes' rules use no I/O, and are in src/museum.stet, src/watcher.stet (a deputy) and
 src/referee.stet. src/cheat.stet is the dishonest museum. src/simulator.stet drives them all over
 src/network.stet. src/defense.stet has the proofs about a node's whole life, and isn't part of the
 program. Each version takes a message between every pair of museums, so one version among 1,000
-museums takes about 1.5 s and 370 MB.
+museums takes about 1.5 s and 370 MB. A clash among n museums can take n tries, so 200 that all
+propose at once take up to about 13 s and 1.8 GB.
