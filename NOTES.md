@@ -1,22 +1,12 @@
 # Notes
 
 ## Open questions
-- **Does a challenge extend the deadline?** The spec speaks of one deadline, so it doesn't.
-- **What if nobody who holds the newest version can answer in time?** The older one wins, since a
-  closed record never reopens.
-- **May a deputy do more than answer?** It's taken that it may not. It can't endorse a version or
-  open a dispute.
-- **What about a version whose last endorsement was withheld?** Everyone did endorse it, so it wins
-  if its holder files it in time, though no honest museum saw it completed.
-- **Should a deputy collect endorsements too?** It only gets what its museum saw completed. So if the
-  honest museums go offline just after endorsing, a cheat can close on the version before, though a
-  deputy is online. Sending endorsements to deputies would stop that.
-- **Should a period that's too short to answer in be refused?** It's allowed. If it's no longer than a
-  message's trip from the referee and back, an old version wins though everyone is online.
-- **Should numbers have to be consecutive, or nearly?** They needn't be, so a cheat can offer the
-  largest one, after which nobody can propose. Museums can still file.
-- **Should the first museum listed always win a clash?** With three or more proposals it may not, as
-  below. Taking turns at the numbers would avoid clashes, but would change the versions' numbers.
+- **Should a museum endorse a restatement of a version older than the one that it holds?** It does,
+  like any proposal. So a cheat that falsely declines a version can get it undone under a higher
+  number, if one museum hears the lie before it sees that version completed. Rule 6 is taken to be
+  about numbers, since a cheat could as well propose the old terms itself.
+- **Which goes first, when a museum both declines a rival and tries again?** The decline does. So the
+  rival may restate before it gets the new try, which then costs one more number.
 
 ## Rules that must always hold
 1. A version counts only if every museum endorsed exactly that number and those contents.
@@ -26,25 +16,56 @@
 5. Nobody can make an endorsement in another museum's name.
 6. An honest museum is never rolled back to before a version that it holds, as long as it or any one
    of its deputies is online and the messages on that node's own links have time to arrive.
+7. An honest museum never endorses terms that break its conditions, so no final record breaks them.
+8. When every museum is honest, an agreed restatement has the terms of the highest agreed version
+   below it. It never undoes an agreed change.
+9. Every run ends, however declines, restatements and clashes meet.
 
 ## Other rules
-- A filing that arrives on the deadline's own tick is too late.
+- A challenge doesn't extend the deadline, and a filing that arrives on the deadline's own tick is too
+  late.
+- If nobody who holds the newest version can answer in time, the older one wins.
+- A period may be too short to answer in. If it's no longer than a message's trip from the referee
+  and back, an old version wins though everyone is online.
+- A version whose last endorsement was withheld wins if its holder files it in time, though no honest
+  museum saw it completed.
 - Within a tick, the script's lines come first, in the order written, then the mail, and last a
   museum's giving up.
 - An invalid filing is listed, but doesn't open a dispute. Nobody is penalized for one, or for
   filing an old version.
 - Of two valid versions with one number, which takes every museum being dishonest, the first stands.
 - If nobody files, the record stays open, and the report gives each honest museum's latest version.
-- An honest museum endorses any proposal whose number is above all that it has endorsed. It doesn't
-  judge the terms, beyond the custodian being a party. Numbers can be skipped.
-- When two honest proposals clash on a number, the museum that's listed first proposes again under
-  the next number, and the other's proposal is dropped. When more clash, any but the last one listed
-  may try again, and the delays decide whose terms win. The report doesn't list a dropped proposal.
+- An honest museum endorses any proposal that meets its conditions, whose custodian is a party, and
+  whose number is above all that it has endorsed.
+- Numbers may jump. So a cheat can offer the largest, after which a museum that endorsed or declined
+  it can't propose or restate. It can still file.
+- When two ordinary honest proposals clash on a number, the museum that's listed first proposes again
+  under its next number, and the other's proposal is dropped. When more clash, any but the last one
+  listed may try again, and the delays decide whose terms win, so the first needn't. The report
+  doesn't list a dropped proposal.
+- In a clash a restatement never tries again, and an ordinary proposal that meets one does, whoever is
+  listed first. Declining a rival doesn't stop a museum from trying again.
+- The reason for a decline, or for skipping a museum's own proposal, is the first of its conditions
+  that's broken, as written. Any other reason to skip the proposal comes before that.
+- A museum declines each proposal that breaks its conditions, whatever its number and however often
+  it comes, by telling every other museum. One that's refusing or knows of a dispute stays silent.
+- A decline concerns that number and those terms only. The decliner may still endorse other terms
+  under that or a lower number, but numbers its own proposals above all that it has endorsed or
+  declined.
+- A decline may be a lie, so it cancels nothing: endorsing, filing and patience go on as before. A
+  dishonest museum that declines picks the version as it would to file, and keeps its endorsements.
+- A museum restates as soon as it's waiting on versions that it endorsed above the one that it holds,
+  and has heard every one of them declined, before or after it endorsed them. It doesn't when it
+  couldn't propose, and that isn't reported.
+- A restatement is endorsed like any proposal, and identical ones count as endorsements of each other.
 - An honest museum stops endorsing once it has filed or heard of a dispute. A version that it had
   already endorsed can still be completed, and it then presents that one too.
-- A museum's patience runs from its most recent endorsement.
-- A deputy challenges whether or not its museum is offline, since it can't know. It only has the
-  versions that its museum saw completed, and a dishonest museum never briefs one.
+- A museum's patience runs from its most recent endorsement, which may be a restatement.
+- A deputy only answers: it can't endorse a version or open a dispute. It challenges whether or not
+  its museum is offline, since it can't know.
+- A deputy only has the versions that its museum saw completed, and a dishonest museum never briefs
+  one. It doesn't collect endorsements, since a cheat gains as much by withholding. So if the honest
+  museums go offline just after endorsing, a cheat can close on the version before.
 - A node that comes back reads its mail in the order sent, so it may endorse or challenge before it
   learns that the record has closed. That changes nothing, and the report points out any museum
   that's left with a newer version.
