@@ -37,6 +37,9 @@ a name before you use it. Time is in ticks, and no line may give more than a bil
 | `museum NAME [dishonest]` | A party. There are at least two. |
 | `deputy NAME for MUSEUM` | Gets each version that an honest museum sees agreed, and challenges for it. |
 | `record CUSTODIAN FROM UNTIL` | Version 1, which all have endorsed. Dates look like 2027-03-01. Required. |
+| `condition MUSEUM within FROM UNTIL` | An honest museum only endorses a custody that lies within these dates, inclusive. |
+| `condition MUSEUM days N` | It only endorses one of at most N days, counting both ends. |
+| `condition MUSEUM bars CUSTODIAN` | It never endorses this custodian. |
 | `period TICKS` | How long a dispute stays open. The default is 20. |
 | `patience TICKS` | How long a museum waits for a version that it endorsed to be agreed, before it files its latest. The default is 20. |
 | `delay LEAST MOST` | How long a message takes. The default is 1 to 3. |
@@ -56,6 +59,10 @@ a name before you use it. Time is in ticks, and no line may give more than a bil
 
 Honest museums endorse, brief their deputies and challenge by themselves. A dishonest one endorses
 anything, and never challenges unless the script says so. NOTES.md has the finer rules.
+
+## Conditions
+An honest museum may have any number of conditions, which hold for the whole run. Version 1 has to
+meet them all. A museum's own proposal that breaks one is skipped and reported.
 
 ## How sure it is
 **Proved:**

@@ -289,3 +289,53 @@ test "bad input is refused with exit code 2" with scenarios {
     expect run_command("run vanished.loan --seed x").exit_code == 2
   })
 }
+
+test "a museum's own proposal is skipped for its first broken condition" with scenarios {
+  with_tool(() => {
+    input = """
+      artwork "The Blue Heron"
+      museum Oslo
+      museum Lima
+      museum Cairo
+      record Oslo 2027-03-01 2027-06-28
+      delay 2 2
+      condition Oslo bars Cairo
+      condition Oslo within 2027-03-01 2028-03-31
+      condition Oslo days 121
+      at 0 Oslo proposes Cairo 2027-01-01 2027-12-31
+      at 1 Oslo proposes Lima 2027-12-02 2028-04-01
+      at 2 Oslo proposes Lima 2027-12-01 2028-03-31
+      at 3 Oslo proposes Lima 2027-12-02 2028-03-31
+      at 20 Oslo refuses
+      at 21 Oslo proposes Cairo 2027-07-01 2027-07-31
+      """
+
+    expect run_command("run -", input) == printed("""
+      Loan of The Blue Heron, shared by Oslo, Lima, Cairo
+
+      Oslo couldn't carry out line 10 at tick 0: it bars Cairo.
+      Oslo couldn't carry out line 11 at tick 1: outside 2027-03-01 to 2028-03-31.
+      Oslo couldn't carry out line 12 at tick 2: over its 121-day limit.
+      Oslo couldn't carry out line 15 at tick 21: it has stopped endorsing.
+
+      No dispute was opened, so the record is still open.
+      Oslo holds version 2 (Lima, 2027-12-02 to 2028-03-31)
+      Lima holds version 2 (Lima, 2027-12-02 to 2028-03-31)
+      Cairo holds version 2 (Lima, 2027-12-02 to 2028-03-31)
+      """)
+  })
+}
+
+test "a condition that version 1 breaks is blamed, though the record comes later" with scenarios {
+  with_tool(() => {
+    input = """
+      artwork "The Blue Heron"
+      museum Oslo
+      museum Lima
+      condition Lima days 119
+      record Oslo 2027-03-01 2027-06-28
+      """
+
+    expect run_command("run -", input) == complaint("line 4: version 1 breaks this condition")
+  })
+}

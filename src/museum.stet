@@ -1,5 +1,6 @@
 // The rules that an honest museum follows.
 import sorted { SortedMap }
+import ./conditions { Condition, first_broken }
 import ./endorsements { Certificate, Endorsement }
 import ./protocol { Letter, Message, Node, Roster, Tick }
 import ./record { Number, Party, Terms, Version }
@@ -15,6 +16,9 @@ pub table CantPropose | reason: Str {
   no_such_museum      | "the custodian isn't a party to the loan"
   out_of_numbers      | "the version numbers have run out"
 }
+
+// A museum's own proposal breaks this condition of its own.
+pub data Breach { condition: Condition }
 
 pub unique type Museum {
   pub readonly roster: Roster,
@@ -116,8 +120,9 @@ fn Museum.propose(edit self, now: Tick, terms: Terms) -> List<Letter> {
 
   if @objection(terms) is some(objection) { fail objection }
   next = @signer.highest.checked_add(1) else fail CantPropose.out_of_numbers
+  if first_broken(@signer.conditions, terms) is some(condition) { fail Breach { condition } }
   version = Version { number: next, terms }
-  own = @signer.endorse(version) else panic("the number is above all that it has endorsed")
+  own = @signer.endorse(version) else panic("the number is free, and the conditions are met")
   @proposed = version
   @endorsed_at = now
   @to_others(:proposal(own)) + @tally(own)
@@ -129,7 +134,7 @@ fn Museum.answer(edit self, now: Tick, proposal: Endorsement) -> List<Letter> {
 
   if @wins_clash_with(proposal) is some(terms) {
     // If it can't try again, its alarm takes the matter to the referee.
-    return @propose(now, terms) catch CantPropose(_) { [] }
+    return @propose(now, terms) catch _ { [] }
   }
 
   if @objection(proposal.version.terms) is not none { return [] }

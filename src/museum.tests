@@ -2,8 +2,8 @@ import ./endorsements { Seal }
 import ./samples { certificate, endorsement, terms, version }
 
 // The second of three museums, which waits for ten ticks.
-fn new_museum(deputies: [Party] = [0, 1]) -> Museum {
-  var signer = Signer.new(Seal.issue(1))
+fn new_museum(deputies: [Party] = [0, 1], conditions: [Condition] = []) -> Museum {
+  var signer = Signer.new(Seal.issue(1), conditions)
   _ = signer.endorse(version(1))
   Museum.new(signer, Roster { museums: 3, deputies }, 10, certificate(version(1)))
 }
@@ -124,4 +124,12 @@ test "a proposal that uses up the numbers doesn't stop a museum from filing" {
   _ = museum.gets_proposal(0, version(Int.max_value()))
   expect museum.decide(0, :propose(terms())) fails :out_of_numbers
   expect museum.wake(10) == [filing_of(version(1), [0, 1, 2])]
+}
+
+test "a museum doesn't propose what breaks its conditions, but gives any other reason first" {
+  var museum = new_museum(conditions: [:bars(2)])
+  expect museum.decide(0, :propose(terms(2))) fails Breach { condition: :bars(2) }
+  expect museum.alarm() is none
+  _ = museum.gets_proposal(0, version(Int.max_value()))
+  expect museum.decide(0, :propose(terms(2))) fails :out_of_numbers
 }

@@ -2,6 +2,7 @@
 import shlex
 import time
 import ./cheat { Trick }
+import ./conditions { Condition, Days }
 import ./museum { Decision }
 import ./protocol { Node }
 import ./record { Number, Party, Terms, Version }
@@ -28,6 +29,7 @@ type Draft {
   museums: List<Member> = [],
   deputies: List<Deputy> = [],
   first_terms: Terms? = none,
+  unchecked: List<(Size, Condition)> = [],  // Conditions that await version 1, with their lines.
   period: Period = 20,
   patience: Size = 20,
   delay: Delay = Delay { least: 1, most: 3 },
@@ -45,6 +47,7 @@ pub fn parse(text: Str) -> Scenario {
     }
 
     draft.read(words)
+    draft.check_conditions()
   }
 
   artwork = draft.artwork else fail missing("an artwork line")
@@ -68,16 +71,17 @@ fn Draft.mistake(self, message: Str) -> Mistake { Mistake { line: @line, message
 
 // The form of each kind of line, by its first word.
 table form_of(keyword: Str) -> Str? {
-  "artwork"  => "artwork TITLE"
-  "museum"   => "museum NAME [dishonest]"
-  "deputy"   => "deputy NAME for MUSEUM"
-  "record"   => "record CUSTODIAN FROM UNTIL"
-  "period"   => "period TICKS"
-  "patience" => "patience TICKS"
-  "delay"    => "delay LEAST MOST"
-  "link"     => "link SENDER RECEIVER LEAST MOST"
-  "at"       => "at TICK NAME ACTION"
-  else       => none
+  "artwork"   => "artwork TITLE"
+  "museum"    => "museum NAME [dishonest]"
+  "deputy"    => "deputy NAME for MUSEUM"
+  "record"    => "record CUSTODIAN FROM UNTIL"
+  "condition" => "condition MUSEUM within FROM UNTIL | days N | bars CUSTODIAN"
+  "period"    => "period TICKS"
+  "patience"  => "patience TICKS"
+  "delay"     => "delay LEAST MOST"
+  "link"      => "link SENDER RECEIVER LEAST MOST"
+  "at"        => "at TICK NAME ACTION"
+  else        => none
 }
 
 fn Draft.read(edit self, words: [Text]) {
@@ -100,6 +104,13 @@ fn Draft.read(edit self, words: [Text]) {
       @deputies.push(Deputy { name, museum })
     }
     ["record", custodian, from, until] => @first_terms = @terms(custodian, from, until)
+    ["condition", name, "within", first_day, last_day] => {
+      (from, until) = (@date(first_day), @date(last_day))
+      if until < from { fail @mistake("the condition's dates end before they begin") }
+      @impose(name, :within(from, until))
+    }
+    ["condition", name, "days", most] => @impose(name, :days(@days(most)))
+    ["condition", name, "bars", custodian] => @impose(name, :bars(@party(custodian)))
     ["period", ticks] => @period = @ticks(ticks, least: 1)
     ["patience", ticks] => @patience = @ticks(ticks, least: 1)
     ["delay", least, most] => @delay = @delay_of(least, most)
@@ -116,6 +127,25 @@ fn Draft.read(edit self, words: [Text]) {
     }
     else => fail @mistake("expected '{form}'")
   }
+}
+
+fn Draft.impose(edit self, name: Str, condition: Condition) {
+  party = @party(name)
+  if not @museums[party].is_honest { fail @mistake("a dishonest museum can't have a condition") }
+  @museums[party].conditions.push(condition)
+  @unchecked.push((@line, condition))
+}
+
+// The record line may come before a condition or after it. Either way the condition is blamed.
+fn Draft.check_conditions(edit self) {
+  first_terms = @first_terms else return
+  for (line, condition) in @unchecked {
+    if not condition.allows(first_terms) {
+      fail Mistake { line, message: "version 1 breaks this condition" }
+    }
+  }
+
+  @unchecked.clear()
 }
 
 fn Draft.action(self, actor: Node, words: [Text]) -> Action {
@@ -175,6 +205,11 @@ fn Draft.version(self, number: Str, custodian: Str, from: Str, until: Str) -> Ve
 fn Draft.number(self, word: Str) -> Number {
   if word.to_int() is some(number) and number >= 1 { return number }
   fail @mistake("'{word}' isn't a version number")
+}
+
+fn Draft.days(self, word: Str) -> Days {
+  if word.to_int() is some(days) and days >= 1 { return days }
+  fail @mistake("'{word}' isn't a number of days from 1 up")
 }
 
 fn Draft.terms(self, custodian: Str, first_day: Str, last_day: Str) -> Terms {

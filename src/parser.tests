@@ -79,6 +79,27 @@ test complaint {
   "at 1 Oslo files version 1"                     => "'files version 1' isn't something that an honest museum does"
   "at 1 Oslo proposes Oslo 2027-02-30 2027-03-01" => "'2027-02-30' isn't a date like 2027-03-01"
   "at 1 Oslo proposes Oslo 2027-03-02 2027-03-01" => "the custody ends before it begins"
+  "condition Oslo"                                => "expected 'condition MUSEUM within FROM UNTIL | days N | bars CUSTODIAN'"
+  "condition Notary days 31"                      => "'Notary' isn't a museum"
+  "condition Oslo bars Notary"                    => "'Notary' isn't a museum"
+  "museum X dishonest\ncondition X days 31"       => "a dishonest museum can't have a condition"
+  "condition Oslo days 0"                         => "'0' isn't a number of days from 1 up"
+  "condition Oslo days 30"                        => "version 1 breaks this condition"
+  "condition Oslo days 31"                        => "accepted"
+  "condition Oslo bars Oslo"                      => "version 1 breaks this condition"
+  "condition Oslo within 2027-03-02 2027-03-01"   => "the condition's dates end before they begin"
+  "condition Oslo within 2027-03-01 2027-03-01"   => "version 1 breaks this condition"
+}
+
+test "each museum's conditions are kept in the order written" {
+  rest = """
+    condition "San Juan" days 40
+    condition Oslo bars "San Juan"
+    condition "San Juan" within 2027-03-01 2027-03-31
+    """
+
+  expect parse(opening + rest).museums.map(museum => museum.conditions)
+    == [[:bars(1)], [:days(40), :within(terms().from, terms().until)]]
 }
 
 test "a scenario needs an artwork, two museums and a record" {

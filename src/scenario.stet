@@ -1,11 +1,12 @@
 // What a simulation starts from: the loan, the network, and who does what when.
 import ./cheat { Trick }
+import ./conditions { Condition }
 import ./museum { Decision }
 import ./protocol { Node, Roster, Tick }
 import ./record { Party, Terms }
 import ./referee { Period }
 
-pub data Member { name: Text, is_honest: Bool = true }
+pub data Member { name: Text, is_honest: Bool = true, conditions: List<Condition> = [] }
 pub data Deputy { name: Text, museum: Party }
 
 // How many ticks a message takes.
@@ -36,5 +37,14 @@ pub fn Scenario.name_of(self, node: Node) -> Str {
     :museum(party) => @museums[party].name
     :deputy(deputy) => @deputies[deputy].name
     :referee => "referee"
+  }
+}
+
+// What a museum says of terms that break this condition.
+pub fn Scenario.reason_for(self, broken: Condition) -> Text {
+  match broken {
+    :within(from, until) => "outside {from} to {until}"
+    :days(most) => "over its {most}-day limit"
+    :bars(party) => "it bars {@museums[party].name}"
   }
 }

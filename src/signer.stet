@@ -1,9 +1,11 @@
 // An honest museum's only way to endorse. It keeps the seal where no other code can reach it.
+import ./conditions { Condition, first_broken }
 import ./endorsements { Certificate, Endorsement, Seal, endorsed_by_all }
 import ./record { Party, Version }
 
 pub unique type Signer {
   seal: Seal,
+  pub readonly conditions: List<Condition>,
   pub readonly highest: Int = 0,  // The highest number endorsed so far, or 0 at first.
   pub readonly history: ProofOnly<List<Version>> = proof_only([]),
 }
@@ -19,22 +21,27 @@ pub unique type Signer {
     every version in old @history { @history.has(version) }
   }
 
-pub fn Signer.new(take seal: Seal) -> Signer {
+pub fn Signer.new(take seal: Seal, conditions: [Condition] = []) -> Signer {
   claim result.party() == (old seal).party and result.highest == 0
 
-  Signer { seal }
+  Signer { seal, conditions }
 }
 
 pub fn Signer.party(self) -> Party { @seal.party }
 
 // Numbers only go up, so the highest one is all that has to be remembered.
 pub fn Signer.endorse(edit self, version: Version) -> Endorsement? {
-  claim (result is not none) == (version.number > old @highest)
+  claim (result is not none)
+    == (version.number > old @highest and first_broken(@conditions, version.terms) is none)
   claim if result is some(made) { made.party == @party() and made.version == version }
   claim @history == if result is none { old @history } else { old @history + [version] }
-  claim @highest == max(old @highest, version.number) and @party() == (old self).party()
+  claim @highest == if result is none { old @highest } else { version.number }
+  claim @party() == (old self).party()
 
-  if version.number <= @highest { return none }
+  if version.number <= @highest or first_broken(@conditions, version.terms) is not none {
+    return none
+  }
+
   @highest = version.number
   @history = proof_only(@history + [version])
   @seal.endorse(version)

@@ -1,7 +1,7 @@
 // Runs a scenario. It hands out the seals, and then carries each event to the node that it's for.
 import ./cheat { Cheat }
 import ./endorsements { Certificate, Seal }
-import ./museum { Museum }
+import ./museum { Breach, CantPropose, Museum }
 import ./network { Event, Network }
 import ./protocol { Letter, Node, Tick }
 import ./record { Party, Version }
@@ -55,7 +55,7 @@ pub fn run<E>(scenario: Scenario, seed: Int, observe: fn(Step) fails E) -> Outco
   }
 
   var simulation = Simulation.new(scenario, seed)
-  while simulation.network.next() is some(event) { observe(simulation.handle(event)) }
+  while simulation.network.next() is some(event) { observe(simulation.handle(scenario, event)) }
 
   var holdings = Map<Party, Version>()
   for party, museum in simulation.museums { holdings[party] = museum.latest() }
@@ -75,9 +75,10 @@ fn Simulation.new(scenario: Scenario, seed: Int) -> Simulation {
   for party, member in scenario.museums {
     seal = Seal.issue(party)
     if member.is_honest {
-      var signer = Signer.new(seal)
+      var signer = Signer.new(seal, member.conditions)
       first.endorsements.push(
-        signer.endorse(version) else panic("a new signer has no number taken")
+        signer.endorse(version)
+          else panic("the parser has checked version 1 against its conditions")
       )
       signers.push(signer)
     } else {
@@ -101,11 +102,11 @@ fn Simulation.new(scenario: Scenario, seed: Int) -> Simulation {
   simulation
 }
 
-fn Simulation.handle(edit self, event: Event) -> Step {
+fn Simulation.handle(edit self, scenario: Scenario, event: Event) -> Step {
   node = event.node
   held = @latest_of(node)
   alarm = @alarm_of(node)
-  sent = if event.cause is :cue(cue) { @perform(cue) } else { @deliver(event) }
+  sent = if event.cause is :cue(cue) { @perform(scenario, cue) } else { @deliver(event) }
   for letter in sent { @network.send(node, letter) }
 
   // An alarm that has been replaced still goes off, and its museum ignores it.
@@ -143,14 +144,18 @@ fn Simulation.deliver(edit self, event: Event) -> List<Letter> {
   }
 }
 
-fn Simulation.perform(edit self, cue: Cue) -> List<Letter> {
+fn Simulation.perform(edit self, scenario: Scenario, cue: Cue) -> List<Letter> {
   match (cue.actor, cue.action) {
     (_, :go_offline) => @network.disconnect(cue.actor)
     (_, :come_online) => @network.reconnect(cue.actor)
     _ if not @network.is_online(cue.actor) => @skip(cue, "it's offline")
     (:museum(party), :decide(decision)) => {
       return @museums[party].decide(cue.at, decision) catch objection {
-        @skip(cue, objection.reason)
+        match objection {
+          CantPropose(obstacle) => @skip(cue, obstacle.reason)
+          Breach(breach) => @skip(cue, scenario.reason_for(breach.condition))
+        }
+
         []
       }
     }
