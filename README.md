@@ -55,6 +55,7 @@ a name before you use it. Time is in ticks, and no line may give more than a bil
 | `files version N` | dishonest | Files an old or half-endorsed version. |
 | `forges version N CUSTODIAN FROM UNTIL` | dishonest | Files these terms with another version's endorsements. |
 | `offers version N CUSTODIAN FROM UNTIL to MUSEUM...` | dishonest | Proposes under any number, to just these museums. |
+| `declines version N` | dishonest | Declines the version that it would file under that number, but keeps its endorsements. |
 | `withholds` | dishonest | Stops answering proposals, but still collects the others' endorsements. |
 
 Honest museums endorse, brief their deputies and challenge by themselves. A dishonest one endorses
@@ -62,7 +63,8 @@ anything, and never challenges unless the script says so. NOTES.md has the finer
 
 ## Conditions
 An honest museum may have any number of conditions, which hold for the whole run. Version 1 has to
-meet them all. A museum's own proposal that breaks one is skipped and reported.
+meet them all. A museum's own proposal that breaks one is skipped and reported. It declines anyone
+else's, by telling every other museum, and the report lists that.
 
 ## How sure it is
 **Proved:**

@@ -1,13 +1,14 @@
 // A dishonest museum. It endorses every proposal, even two with one number, keeps every endorsement
 // that it sees, and ignores the referee. Beyond that it does what the script says.
 import ./endorsements { Certificate, Endorsement, Seal }
-import ./protocol { Letter, Message, Roster, filing }
+import ./protocol { Decline, Letter, Message, Roster, filing }
 import ./record { Number, Party, Terms, Version }
 
 pub type Trick =
   | propose(Terms)                   // Proposes to everyone, as an honest museum would.
   | offer(Version, to: List<Party>)  // Proposes under any number, to whom it likes.
   | withhold                         // From now on, keeps its answers to proposals to itself.
+  | decline(Number)                  // Says that it won't endorse a version, though it may have.
   | file_latest
   | file(Number)    // Files an old version, or one that isn't fully endorsed.
   | forge(Version)  // Files terms of its own, with another version's endorsements.
@@ -46,7 +47,7 @@ pub fn Cheat.receive(edit self, message: Message) -> List<Letter> {
       }
     }
     :endorsement(endorsement) => @hoard(endorsement)
-    :briefing(_) | :filing(_) | :notice(_) => {}
+    :decline(_) | :briefing(_) | :filing(_) | :notice(_) => {}
   }
 
   []
@@ -66,6 +67,10 @@ pub fn Cheat.play(edit self, trick: Trick) -> List<Letter> {
     :withhold => {
       @is_withholding = true
       []
+    }
+    :decline(number) => {
+      version = @leaders.get(number) else fail CantCheat.unknown_version
+      @roster.to_other_museums(@seal.party, :decline(Decline { version, broken: none }))
     }
     :file_latest => [filing(@latest())]
     :file(number) => [filing(@best_numbered(number) else fail CantCheat.unknown_version)]

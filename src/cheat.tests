@@ -21,5 +21,10 @@ test "a cheat files the version that a search of all its mail would pick" (inbox
     best =
       known.filter(one => one.version.number == mail.number).max_by(one => one.endorsements.size)
     expect best is some(fullest) and cheat.play(:file(mail.number)) == [filing(fullest)]
+
+    // It declines the one that it would file, and forgets nothing.
+    message = Message.decline(Decline { version: best?.version else panic("seen"), broken: none })
+    expect cheat.play(:decline(mail.number))
+      == [Letter { to: :museum(0), message }, Letter { to: :museum(1), message }]
   }
 }

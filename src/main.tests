@@ -339,3 +339,43 @@ test "a condition that version 1 breaks is blamed, though the record comes later
     expect run_command("run -", input) == complaint("line 4: version 1 breaks this condition")
   })
 }
+
+test "declines are traced, and reported between the skipped lines and the filings" with scenarios {
+  with_tool(() => {
+    input = """
+      artwork Heron
+      museum Oslo
+      museum Cairo dishonest
+      record Oslo 2027-03-01 2027-03-31
+      delay 2 2
+      condition Oslo bars Cairo
+      at 0 Cairo declines version 2
+      at 0 Cairo proposes Cairo 2027-04-01 2027-04-30
+      at 5 Cairo declines version 1
+      at 8 Cairo files version 2
+      """
+
+    expect run_command("run - --trace", input) == printed("""
+         0  Cairo proposes version 2 (Cairo, 2027-04-01 to 2027-04-30)
+         2  Oslo gets Cairo's proposal of version 2, declines version 2 (Cairo, 2027-04-01 to 2027-04-30): it bars Cairo
+         4  Cairo hears that Oslo declines version 2
+         5  Cairo declines version 1 (Oslo, 2027-03-01 to 2027-03-31): no reason given
+         7  Oslo hears that Cairo declines version 1
+         8  Cairo files version 2
+        10  referee gets version 2 from Cairo
+
+      Loan of Heron, shared by Oslo, Cairo (dishonest)
+
+      Cairo couldn't carry out line 7 at tick 0: it has seen no version with that number.
+
+      Oslo declined version 2 (Cairo, 2027-04-01 to 2027-04-30) at tick 2: it bars Cairo.
+      Cairo declined version 1 (Oslo, 2027-03-01 to 2027-03-31) at tick 5: no reason given.
+
+      Tick  Filed by  Version  Custody                          Ruling
+        10  Cairo           2  Cairo, 2027-04-01 to 2027-04-30  refused: lacks Oslo's endorsement
+
+      No dispute was opened, so the record is still open.
+      Oslo holds version 1 (Oslo, 2027-03-01 to 2027-03-31)
+      """)
+  })
+}

@@ -2,7 +2,7 @@
 import sorted { SortedMap }
 import ./conditions { Condition, first_broken }
 import ./endorsements { Certificate, Endorsement }
-import ./protocol { Letter, Message, Node, Roster, Tick }
+import ./protocol { Decline, Letter, Message, Node, Roster, Tick }
 import ./record { Number, Party, Terms, Version }
 import ./signer { Signer }
 import ./watcher { Watcher, files, notice_in }
@@ -28,6 +28,7 @@ pub unique type Museum {
   // The endorsements of versions not yet agreed.
   tallies: SortedMap<Number, Map<Terms, Map<Party, Endorsement>>> = SortedMap(),
   proposed: Version? = none,
+  highest_declined: Int = 0,
   endorsed_at: Tick = 0,
   is_refusing: Bool = false,
 }
@@ -78,10 +79,10 @@ pub fn Museum.receive(edit self, now: Tick, from: Node, message: Message) -> Lis
   claim @watcher.keeps_track(old @watcher, notice_in(from, message), result)
 
   match message {
-    :proposal(proposal) => @tally(proposal) + @answer(now, proposal)
+    :proposal(proposal) => @tally(proposal) + @decline(proposal.version) + @answer(now, proposal)
     :endorsement(endorsement) => @tally(endorsement)
     :notice(_) => @watcher.receive(from, message)
-    :briefing(_) | :filing(_) => []
+    :decline(_) | :briefing(_) | :filing(_) => []
   }
 }
 
@@ -119,13 +120,21 @@ fn Museum.propose(edit self, now: Tick, terms: Terms) -> List<Letter> {
   claim @watcher.keeps_track(old @watcher, none, if succeeds { result } else { [] })
 
   if @objection(terms) is some(objection) { fail objection }
-  next = @signer.highest.checked_add(1) else fail CantPropose.out_of_numbers
+  next = max(@signer.highest, @highest_declined).checked_add(1) else fail CantPropose.out_of_numbers
   if first_broken(@signer.conditions, terms) is some(condition) { fail Breach { condition } }
   version = Version { number: next, terms }
   own = @signer.endorse(version) else panic("the number is free, and the conditions are met")
   @proposed = version
   @endorsed_at = now
   @to_others(:proposal(own)) + @tally(own)
+}
+
+// Tells the others if a proposal breaks one of its conditions, whatever its number.
+fn Museum.decline(edit self, version: Version) -> List<Letter> {
+  if @watcher.knows_of_dispute() or @is_refusing { return [] }
+  broken = first_broken(@signer.conditions, version.terms) else return []
+  @highest_declined = max(@highest_declined, version.number)
+  @to_others(:decline(Decline { version, broken }))
 }
 
 fn Museum.answer(edit self, now: Tick, proposal: Endorsement) -> List<Letter> {

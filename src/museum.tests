@@ -20,6 +20,10 @@ fn to_both(message: Message) -> List<Letter> {
   [Letter { to: :museum(0), message }, Letter { to: :museum(2), message }]
 }
 
+fn decline_of(version: Version, broken: Condition? = none) -> Message {
+  :decline(Decline { version, broken })
+}
+
 fn filing_of(of: Version, endorsers: [Party]) -> Letter {
   Letter { to: :referee, message: :filing(certificate(of, endorsers)) }
 }
@@ -132,4 +136,46 @@ test "a museum doesn't propose what breaks its conditions, but gives any other r
   expect museum.alarm() is none
   _ = museum.gets_proposal(0, version(Int.max_value()))
   expect museum.decide(0, :propose(terms(2))) fails :out_of_numbers
+}
+
+test "each proposal that breaks a condition is declined, whatever its number" {
+  var museum = new_museum(conditions: [:days(31), :bars(2)])
+  _ = museum.gets_proposal(0, version(3), at: 5)
+  unwelcome = version(each(1, 3, 4), custodian: 2)
+  for _ in 0..2 {
+    expect museum.gets_proposal(0, unwelcome, at: 7) == to_both(decline_of(unwelcome, :bars(2)))
+  }
+
+  expect museum.gets_endorsement(2, unwelcome).is_empty()
+  expect museum.alarm() == 15
+}
+
+test "a museum that's refusing or knows of a dispute declines nothing" {
+  var museum = new_museum(conditions: [:bars(2)])
+  _ = museum.decide(0, each(:refuse, :file))
+  expect museum.gets_proposal(0, version(2, custodian: 2)).is_empty()
+}
+
+test "a decliner endorses other terms under that or a lower number, but proposes above it" {
+  var museum = new_museum(conditions: [:bars(2)])
+  for number in [5, 3] { _ = museum.gets_proposal(0, version(number, custodian: 2)) }
+  other = version(each(2, 5))
+  expect museum.gets_proposal(0, other) == to_both(:endorsement(endorsement(1, other)))
+  expect museum.decide(0, :propose(terms())) == to_both(:proposal(endorsement(1, version(6))))
+}
+
+test "a museum that declines a rival still tries again, above all that it has declined" {
+  var museum = new_museum(conditions: [:bars(2)])
+  _ = museum.decide(0, :propose(terms()))
+  _ = museum.gets_proposal(0, version(7, custodian: 2))
+  rival = version(2, custodian: 2)
+  expect museum.gets_proposal(2, rival)
+    == to_both(decline_of(rival, :bars(2))) + to_both(:proposal(endorsement(1, version(8))))
+}
+
+test "a museum that has declined the last number can still endorse, but not propose" {
+  var museum = new_museum(conditions: [:bars(2)])
+  _ = museum.gets_proposal(0, version(Int.max_value(), custodian: 2))
+  expect museum.decide(0, :propose(terms())) fails :out_of_numbers
+  expect museum.gets_proposal(0, version(2)) == to_both(:endorsement(endorsement(1, version(2))))
 }

@@ -175,6 +175,7 @@ fn Draft.trick(self, words: [Text]) -> Trick {
     ["offers", "version", number, custodian, from, until, "to", _, ..] =>
       :offer(@version(number, custodian, from, until), words[7..].map(name => @party(name)))
     ["withholds"] => :withhold
+    ["declines", "version", number] => :decline(@number(number))
     ["files"] => :file_latest
     ["files", "version", number] => :file(@number(number))
     ["forges", "version", number, custodian, from, until] =>

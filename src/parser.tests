@@ -79,6 +79,7 @@ test complaint {
   "at 1 Oslo files version 1"                     => "'files version 1' isn't something that an honest museum does"
   "at 1 Oslo proposes Oslo 2027-02-30 2027-03-01" => "'2027-02-30' isn't a date like 2027-03-01"
   "at 1 Oslo proposes Oslo 2027-03-02 2027-03-01" => "the custody ends before it begins"
+  "at 1 Oslo declines version 1"                  => "'declines version 1' isn't something that an honest museum does"
   "condition Oslo"                                => "expected 'condition MUSEUM within FROM UNTIL | days N | bars CUSTODIAN'"
   "condition Notary days 31"                      => "'Notary' isn't a museum"
   "condition Oslo bars Notary"                    => "'Notary' isn't a museum"

@@ -1,6 +1,7 @@
 // The nodes, and the messages that pass between them.
+import ./conditions { Condition }
 import ./endorsements { Certificate, Endorsement }
-import ./record { Number, Party }
+import ./record { Number, Party, Version }
 
 // Simulated time, in ticks since the loan was signed.
 pub type Tick = Int
@@ -15,11 +16,16 @@ pub type Notice =
   | standing(Number)  // A dispute is open, and this is the version to beat.
   | closed(Number)    // The record has closed on this version.
 
+// A museum's word that it won't endorse a version. A dishonest one may be lying, and gives no
+// reason.
+pub data Decline { version: Version, broken: Condition? }
+
 pub type Message =
   | proposal(Endorsement)     // The proposer's endorsement, which asks for everyone else's.
   | endorsement(Endorsement)  // An answer to a proposal.
-  | briefing(Certificate)     // A museum's latest version, for its deputy.
-  | filing(Certificate)       // A version for the referee, to open a dispute or to challenge.
+  | decline(Decline)
+  | briefing(Certificate)  // A museum's latest version, for its deputy.
+  | filing(Certificate)    // A version for the referee, to open a dispute or to challenge.
   | notice(Notice)
 
 // The network adds the sender, so a node can't pose as another.

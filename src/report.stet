@@ -1,6 +1,6 @@
 // Puts a run's outcome into words.
 import unicode
-import ./protocol { Node }
+import ./protocol { Decline, Node }
 import ./record { Terms, Version }
 import ./referee { Entry, Referee }
 import ./scenario { Scenario }
@@ -13,6 +13,7 @@ pub fn report(scenario: Scenario, outcome: Outcome) -> Text {
   sections = [
     "Loan of {scenario.artwork}, shared by {names}\n",
     skipped_lines(scenario, outcome),
+    remarks(scenario, outcome),
     docket(scenario, outcome.referee),
     conclusion(scenario, outcome),
   ]
@@ -29,6 +30,22 @@ fn skipped_lines(scenario: Scenario, outcome: Outcome) -> Text {
   }
 
   text
+}
+
+fn remarks(scenario: Scenario, outcome: Outcome) -> Text {
+  var text = ""
+  for remark in outcome.remarks {
+    name = scenario.name_of(remark.by)
+    text.add(match remark.gist {
+      :declined(it) => "{name} declined {describe(scenario, it.version)} at tick {remark.at}: {why(scenario, it)}.\n"
+    })
+  }
+
+  text
+}
+
+pub fn why(scenario: Scenario, decline: Decline) -> Text {
+  if decline.broken is some(condition) { scenario.reason_for(condition) } else { "no reason given" }
 }
 
 fn docket(scenario: Scenario, referee: Referee) -> Text {

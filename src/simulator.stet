@@ -3,7 +3,7 @@ import ./cheat { Cheat }
 import ./endorsements { Certificate, Seal }
 import ./museum { Breach, CantPropose, Museum }
 import ./network { Event, Network }
-import ./protocol { Letter, Node, Tick }
+import ./protocol { Decline, Letter, Node, Tick }
 import ./record { Party, Version }
 import ./referee { Referee }
 import ./scenario { Cue, Scenario }
@@ -20,10 +20,15 @@ pub data Step {
 // A line of the script that couldn't be carried out.
 pub data Skipped { cue: Cue, reason: Text }
 
+// Something that a museum told all the others, and that the report lists.
+pub data Remark { at: Tick, by: Node, gist: Gist }
+pub type Gist = declined(Decline)
+
 pub data Outcome {
   referee: Referee,
   holdings: Map<Party, Version>,  // Each honest museum's latest version.
   skipped: List<Skipped>,
+  remarks: List<Remark>,
 }
 
 type Simulation {
@@ -33,6 +38,7 @@ type Simulation {
   cheats: Map<Party, Cheat> = Map(),
   deputies: List<Watcher> = [],
   skipped: List<Skipped> = [],
+  remarks: List<Remark> = [],
 }
 
 // Runs until nothing more can happen. The seed chooses the delays.
@@ -59,7 +65,12 @@ pub fn run<E>(scenario: Scenario, seed: Int, observe: fn(Step) fails E) -> Outco
 
   var holdings = Map<Party, Version>()
   for party, museum in simulation.museums { holdings[party] = museum.latest() }
-  Outcome { referee: simulation.referee, holdings, skipped: simulation.skipped }
+  Outcome {
+    referee: simulation.referee,
+    holdings,
+    skipped: simulation.skipped,
+    remarks: simulation.remarks,
+  }
 }
 
 fn Simulation.new(scenario: Scenario, seed: Int) -> Simulation {
@@ -107,7 +118,12 @@ fn Simulation.handle(edit self, scenario: Scenario, event: Event) -> Step {
   held = @latest_of(node)
   alarm = @alarm_of(node)
   sent = if event.cause is :cue(cue) { @perform(scenario, cue) } else { @deliver(event) }
-  for letter in sent { @network.send(node, letter) }
+  for letter in sent {
+    @network.send(node, letter)
+    if gist_of(node, letter) is some(gist) {
+      @remarks.push(Remark { at: event.at, by: node, gist })
+    }
+  }
 
   // An alarm that has been replaced still goes off, and its museum ignores it.
   if @alarm_of(node) is some(at) and alarm != at {
@@ -116,6 +132,12 @@ fn Simulation.handle(edit self, scenario: Scenario, event: Event) -> Step {
 
   latest = @latest_of(node)
   Step { event, sent, agreed: if latest != held { latest } else { none } }
+}
+
+// Every other museum is sent a copy of a remark, so only the first one's counts.
+fn gist_of(sender: Node, letter: Letter) -> Gist? {
+  if letter.to != :museum(if sender == :museum(0) { 1 } else { 0 }) { return none }
+  if letter.message is :decline(decline) { :declined(decline) } else { none }
 }
 
 fn Simulation.latest_of(self, node: Node) -> Version? {

@@ -1,7 +1,7 @@
 // Puts each step of a run into words, for --trace.
 import ./network { Cause }
 import ./protocol { Letter, Message, Node }
-import ./report { describe }
+import ./report { describe, why }
 import ./scenario { Action, Scenario }
 import ./simulator { Step }
 
@@ -39,6 +39,7 @@ fn receiving(sender: Str, message: Message) -> Text {
   match message {
     :proposal(it) => "gets {sender}'s proposal of version {it.version.number}"
     :endorsement(it) => "gets {sender}'s endorsement of version {it.version.number}"
+    :decline(it) => "hears that {sender} declines version {it.version.number}"
     :briefing(it) | :filing(it) => "gets version {it.version.number} from {sender}"
     :notice(:standing(number)) => "hears that version {number} stands"
     :notice(:closed(number)) => "hears that the record closed on version {number}"
@@ -49,6 +50,7 @@ fn sending(scenario: Scenario, letter: Letter) -> Text {
   match letter.message {
     :proposal(it) => "proposes {describe(scenario, it.version)}"
     :endorsement(_) => "endorses it"
+    :decline(it) => "declines {describe(scenario, it.version)}: {why(scenario, it)}"
     :briefing(_) => "briefs {scenario.name_of(letter.to)}"
     :filing(it) => "files version {it.version.number}"
     :notice(:standing(number)) => "announces that version {number} stands"

@@ -66,7 +66,7 @@ pub fn Watcher.receive(edit self, from: Node, message: Message) -> List<Letter> 
   match message {
     :briefing(certificate) => @keep(certificate)
     :notice(notice) if from is :referee => @heed(notice)
-    :notice(_) | :proposal(_) | :endorsement(_) | :filing(_) => []
+    :notice(_) | :proposal(_) | :endorsement(_) | :decline(_) | :filing(_) => []
   }
 }
 
