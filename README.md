@@ -66,6 +66,14 @@ An honest museum may have any number of conditions, which hold for the whole run
 meet them all. A museum's own proposal that breaks one is skipped and reported. It declines anyone
 else's, by telling every other museum, and the report lists that.
 
+A decline may be a lie, so it cancels nothing. But once a museum has heard declines of all the
+versions that it's waiting on, it *restates*: it proposes the terms that it holds under its next
+number. When that's agreed nobody is waiting any more, and the loan goes on. The report lists both,
+in order, before the filings:
+
+    Lima declined version 2 (Cairo, 2027-07-01 to 2027-12-31) at tick 2: over its 120-day limit.
+    Oslo restated version 1 as version 3 at tick 4.
+
 ## How sure it is
 **Proved:**
 - The test for unanimity passes a version exactly when every museum endorsed that number and those

@@ -39,7 +39,7 @@ pub fn Cheat.join(edit self, first: Certificate) {
 
 pub fn Cheat.receive(edit self, message: Message) -> List<Letter> {
   match message {
-    :proposal(proposal) => {
+    :proposal(proposal) | :restatement(proposal, _) => {
       @hoard(proposal)
       own = @endorse(proposal.version)
       if not @is_withholding {

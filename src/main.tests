@@ -379,3 +379,208 @@ test "declines are traced, and reported between the skipped lines and the filing
       """)
   })
 }
+
+test "a declined proposal is restated away, and the loan goes on" with scenarios {
+  with_tool(() => {
+    input = """
+      artwork "The Blue Heron"
+      museum Oslo
+      museum Lima
+      museum Cairo
+      record Oslo 2027-03-01 2027-06-28
+      delay 2 2
+      condition Lima days 120
+      at 0 Oslo proposes Cairo 2027-07-01 2027-10-29
+      at 50 Oslo proposes Cairo 2027-07-01 2027-10-28
+      """
+
+    expect run_command("run -", input) == printed("""
+      Loan of The Blue Heron, shared by Oslo, Lima, Cairo
+
+      Lima declined version 2 (Cairo, 2027-07-01 to 2027-10-29) at tick 2: over its 120-day limit.
+      Oslo restated version 1 as version 3 at tick 4.
+      Cairo restated version 1 as version 3 at tick 4.
+
+      No dispute was opened, so the record is still open.
+      Oslo holds version 4 (Cairo, 2027-07-01 to 2027-10-28)
+      Lima holds version 4 (Cairo, 2027-07-01 to 2027-10-28)
+      Cairo holds version 4 (Cairo, 2027-07-01 to 2027-10-28)
+      """)
+  })
+}
+
+test "a cheat can't file a version that was declined" with scenarios {
+  with_tool(() => {
+    input = """
+      artwork "The Blue Heron"
+      museum Oslo
+      museum Lima
+      museum Cairo dishonest
+      record Oslo 2027-03-01 2027-06-28
+      delay 2 2
+      condition Lima within 2027-01-01 2028-12-31
+      at 0 Cairo proposes Cairo 2027-07-01 2999-12-31
+      at 30 Cairo files version 2
+      at 31 Cairo files version 1
+      """
+
+    expect run_command("run -", input) == printed("""
+      Loan of The Blue Heron, shared by Oslo, Lima, Cairo (dishonest)
+
+      Lima declined version 2 (Cairo, 2027-07-01 to 2999-12-31) at tick 2: outside 2027-01-01 to 2028-12-31.
+      Oslo restated version 1 as version 3 at tick 4.
+
+      Tick  Filed by  Version  Custody                          Ruling
+        32  Cairo           2  Cairo, 2027-07-01 to 2999-12-31  refused: lacks Lima's endorsement
+        33  Cairo           1  Oslo, 2027-03-01 to 2027-06-28   opens the dispute
+        37  Oslo            3  Oslo, 2027-03-01 to 2027-06-28   challenge upheld
+        37  Lima            3  Oslo, 2027-03-01 to 2027-06-28   refused: not newer than version 3
+
+      The record closed at tick 53.
+      Final record: version 3 (Oslo, 2027-03-01 to 2027-06-28)
+      """)
+  })
+}
+
+test "a version that was falsely declined still wins if it's filed in time" with scenarios {
+  with_tool(() => {
+    input = """
+      artwork "The Blue Heron"
+      museum Oslo
+      museum Lima
+      museum Cairo dishonest
+      record Oslo 2027-03-01 2027-06-28
+      delay 2 2
+      at 0 Cairo withholds
+      at 0 Oslo proposes Cairo 2027-07-01 2027-10-28
+      at 1 Cairo declines version 2
+      at 5 Cairo declines version 2
+      link Cairo Lima 3 3
+      link Lima referee 3 3
+      at 35 Cairo files version 2
+      """
+
+    expect run_command("run -", input) == printed("""
+      Loan of The Blue Heron, shared by Oslo, Lima, Cairo (dishonest)
+
+      Cairo couldn't carry out line 9 at tick 1: it has seen no version with that number.
+
+      Cairo declined version 2 (Cairo, 2027-07-01 to 2027-10-28) at tick 5: no reason given.
+      Oslo restated version 1 as version 3 at tick 7.
+      Lima restated version 1 as version 3 at tick 8.
+
+      Tick  Filed by  Version  Custody                          Ruling
+        29  Oslo            1  Oslo, 2027-03-01 to 2027-06-28   opens the dispute
+        31  Lima            1  Oslo, 2027-03-01 to 2027-06-28   refused: not newer than version 1
+        37  Cairo           2  Cairo, 2027-07-01 to 2027-10-28  challenge upheld
+
+      The record closed at tick 49.
+      Final record: version 2 (Cairo, 2027-07-01 to 2027-10-28)
+      """)
+  })
+}
+
+test "a museum doesn't restate until an earlier version is agreed, and then restates that"
+    with scenarios {
+  with_tool(() => {
+    input = """
+      artwork "The Blue Heron"
+      museum Oslo
+      museum Lima
+      museum Cairo
+      record Oslo 2027-03-01 2027-06-28
+      delay 2 2
+      condition Lima bars Cairo
+      link Cairo Oslo 9 9
+      link Lima Cairo 12 12
+      at 0 Oslo proposes Lima 2027-07-01 2027-10-28
+      at 1 Oslo proposes Cairo 2027-11-01 2028-01-31
+      """
+
+    expect run_command("run -", input) == printed("""
+      Loan of The Blue Heron, shared by Oslo, Lima, Cairo
+
+      Lima declined version 3 (Cairo, 2027-11-01 to 2028-01-31) at tick 3: it bars Cairo.
+      Oslo restated version 2 as version 4 at tick 11.
+
+      No dispute was opened, so the record is still open.
+      Oslo holds version 4 (Lima, 2027-07-01 to 2027-10-28)
+      Lima holds version 4 (Lima, 2027-07-01 to 2027-10-28)
+      Cairo holds version 4 (Lima, 2027-07-01 to 2027-10-28)
+      """)
+  })
+}
+
+test "an ordinary proposal tries again against an earlier museum's restatement" with scenarios {
+  with_tool(() => {
+    input = """
+      artwork "The Blue Heron"
+      museum Oslo
+      museum Lima
+      record Oslo 2027-03-01 2027-06-28
+      delay 2 2
+      condition Lima days 120
+      at 0 Oslo proposes Lima 2027-07-01 2027-12-31
+      at 3 Lima proposes Lima 2027-07-01 2027-09-30
+      """
+
+    expect run_command("run -", input) == printed("""
+      Loan of The Blue Heron, shared by Oslo, Lima
+
+      Lima declined version 2 (Lima, 2027-07-01 to 2027-12-31) at tick 2: over its 120-day limit.
+      Oslo restated version 1 as version 3 at tick 4.
+
+      No dispute was opened, so the record is still open.
+      Oslo holds version 4 (Lima, 2027-07-01 to 2027-09-30)
+      Lima holds version 4 (Lima, 2027-07-01 to 2027-09-30)
+      """)
+  })
+}
+
+test "a decline that overtakes its proposal still counts" with scenarios {
+  with_tool(() => {
+    input = """
+      artwork "The Blue Heron"
+      museum Oslo
+      museum Lima
+      museum Cairo
+      record Oslo 2027-03-01 2027-06-28
+      delay 2 2
+      condition Lima bars Cairo
+      link Oslo Cairo 7 7
+      link Lima Oslo 9 9
+      at 0 Oslo proposes Cairo 2027-07-01 2027-10-28
+      """
+
+    expect run_command("run -", input) == printed("""
+      Loan of The Blue Heron, shared by Oslo, Lima, Cairo
+
+      Lima declined version 2 (Cairo, 2027-07-01 to 2027-10-28) at tick 2: it bars Cairo.
+      Cairo restated version 1 as version 3 at tick 7.
+
+      No dispute was opened, so the record is still open.
+      Oslo holds version 3 (Oslo, 2027-03-01 to 2027-06-28)
+      Lima holds version 3 (Oslo, 2027-03-01 to 2027-06-28)
+      Cairo holds version 3 (Oslo, 2027-03-01 to 2027-06-28)
+      """)
+  })
+}
+
+test "--trace tells of a restatement" with scenarios {
+  with_tool(() => {
+    script = """
+      condition Lima days 31
+      at 0 Oslo proposes Lima 2027-04-01 2027-05-31
+      """
+
+    expect run_command("run - --trace", input: two_museums + script).stdout.starts_with("""
+         0  Oslo proposes version 2 (Lima, 2027-04-01 to 2027-05-31)
+         2  Lima gets Oslo's proposal of version 2, declines version 2 (Lima, 2027-04-01 to 2027-05-31): over its 31-day limit
+         4  Oslo hears that Lima declines version 2, restates version 1 as version 3
+         6  Lima gets Oslo's restatement of version 1 as version 3, endorses it, now holds version 3
+         8  Oslo gets Lima's endorsement of version 3, now holds version 3
+
+      Loan of
+      """)
+  })
+}

@@ -5,6 +5,7 @@ import ./endorsements { Certificate, Endorsement }
 import ./protocol { Decline, Letter, Message, Node, Roster, Tick }
 import ./record { Number, Party, Terms, Version }
 import ./signer { Signer }
+import ./waitlist { Waitlist }
 import ./watcher { Watcher, files, notice_in }
 
 // What a museum's staff can tell it to do.
@@ -27,7 +28,8 @@ pub unique type Museum {
   pub readonly watcher: Watcher,
   // The endorsements of versions not yet agreed.
   tallies: SortedMap<Number, Map<Terms, Map<Party, Endorsement>>> = SortedMap(),
-  proposed: Version? = none,
+  waitlist: Waitlist = Waitlist.new(),
+  proposed: Version? = none,  // What it endorsed last, if that was an ordinary proposal of its own.
   highest_declined: Int = 0,
   endorsed_at: Tick = 0,
   is_refusing: Bool = false,
@@ -64,7 +66,7 @@ pub fn Museum.decide(edit self, now: Tick, decision: Decision) -> List<Letter> {
   claim if decision is :file { succeeds and files(result, old @watcher.latest) }
 
   match decision {
-    :propose(terms) => @propose(now, terms)
+    :propose(terms) => @propose(now, terms) + @restate(now)
     :file => @watcher.file()
     :refuse => {
       @is_refusing = true
@@ -78,18 +80,28 @@ pub fn Museum.receive(edit self, now: Tick, from: Node, message: Message) -> Lis
   claim if @watcher.latest != old @watcher.latest { @briefs_deputies(result) }
   claim @watcher.keeps_track(old @watcher, notice_in(from, message), result)
 
-  match message {
-    :proposal(proposal) => @tally(proposal) + @decline(proposal.version) + @answer(now, proposal)
+  replies: List<Letter> = match message {
+    :proposal(proposal) | :restatement(proposal, _) => @tally(proposal)
+      + @decline(proposal.version)
+      + @answer(now, proposal, is_restatement: message is :restatement(_, _))
     :endorsement(endorsement) => @tally(endorsement)
+    :decline(decline) => {
+      @waitlist.hear(decline.version)
+      []
+    }
     :notice(_) => @watcher.receive(from, message)
-    :decline(_) | :briefing(_) | :filing(_) => []
+    :briefing(_) | :filing(_) => []
   }
+
+  replies + @restate(now)
 }
+
+fn Museum.is_waiting(self) -> Bool { @signer.highest > @watcher.number() }
 
 // When it will give up on a version that it endorsed. It can't just forget one, since another
 // museum may be holding the full set of endorsements back.
 pub fn Museum.alarm(self) -> Tick? {
-  if @watcher.knows_of_dispute() or @signer.highest <= @watcher.number() { return none }
+  if @watcher.knows_of_dispute() or not @is_waiting() { return none }
   @endorsed_at + @patience
 }
 
@@ -119,14 +131,42 @@ fn Museum.propose(edit self, now: Tick, terms: Terms) -> List<Letter> {
   claim if @watcher.latest != old @watcher.latest { succeeds and @briefs_deputies(result) }
   claim @watcher.keeps_track(old @watcher, none, if succeeds { result } else { [] })
 
+  own = @endorse_next(now, terms)
+  @proposed = own.version
+  @to_others(:proposal(own)) + @tally(own)
+}
+
+// Once all that it's waiting on has been declined, it proposes the terms that it holds. If that's
+// agreed, it supersedes the declined versions, so nobody has to trust a decline.
+fn Museum.restate(edit self, now: Tick) -> List<Letter> {
+  claim if @watcher.latest != old @watcher.latest { @briefs_deputies(result) }
+  claim @watcher.keeps_track(old @watcher, none, result)
+
+  // This only repeats if a cheat has declined the restatement in advance.
+  var letters = List<Letter>()
+  while @is_waiting() and @waitlist.is_all_declined(above: @watcher.number()) {
+    held = @latest()
+    own = @endorse_next(now, held.terms) catch _ { break }
+    letters += @to_others(:restatement(own, of: held.number)) + @tally(own)
+  }
+
+  letters
+}
+
+fn Museum.endorse_next(edit self, now: Tick, terms: Terms) -> Endorsement {
   if @objection(terms) is some(objection) { fail objection }
   next = max(@signer.highest, @highest_declined).checked_add(1) else fail CantPropose.out_of_numbers
   if first_broken(@signer.conditions, terms) is some(condition) { fail Breach { condition } }
-  version = Version { number: next, terms }
-  own = @signer.endorse(version) else panic("the number is free, and the conditions are met")
-  @proposed = version
+  @endorse(now, Version { number: next, terms })
+    else panic("the number is free, and the conditions are met")
+}
+
+fn Museum.endorse(edit self, now: Tick, version: Version) -> Endorsement? {
+  own = try @signer.endorse(version)
+  @waitlist.add(version)
+  @proposed = none
   @endorsed_at = now
-  @to_others(:proposal(own)) + @tally(own)
+  own
 }
 
 // Tells the others if a proposal breaks one of its conditions, whatever its number.
@@ -137,29 +177,34 @@ fn Museum.decline(edit self, version: Version) -> List<Letter> {
   @to_others(:decline(Decline { version, broken }))
 }
 
-fn Museum.answer(edit self, now: Tick, proposal: Endorsement) -> List<Letter> {
+fn Museum.answer(
+  edit self,
+  now: Tick,
+  proposal: Endorsement,
+  is_restatement: Bool,
+) -> List<Letter> {
   claim if @watcher.latest != old @watcher.latest { @briefs_deputies(result) }
   claim @watcher.keeps_track(old @watcher, none, result)
 
-  if @wins_clash_with(proposal) is some(terms) {
+  if @wins_clash_with(proposal, is_restatement) is some(terms) {
     // If it can't try again, its alarm takes the matter to the referee.
     return @propose(now, terms) catch _ { [] }
   }
 
   if @objection(proposal.version.terms) is not none { return [] }
-  own = @signer.endorse(proposal.version) else return []
-  @proposed = none
-  @endorsed_at = now
+  own = @endorse(now, proposal.version) else return []
   @to_others(:endorsement(own)) + @tally(own)
 }
 
 // When two museums propose different versions with one number, neither can ever be agreed. The
 // museum that's listed first proposes its terms again under the next number, and the other yields.
-fn Museum.wins_clash_with(self, rival: Endorsement) -> Terms? {
+// But a restatement always yields.
+fn Museum.wins_clash_with(self, rival: Endorsement, is_restatement: Bool) -> Terms? {
   own = try @proposed
   clashes = rival.version.number == own.number and rival.version != own
   is_pending = own.number > @watcher.number()
-  if clashes and is_pending and @signer.party() < rival.party { own.terms } else { none }
+  has_priority = is_restatement or @signer.party() < rival.party
+  if clashes and is_pending and has_priority { own.terms } else { none }
 }
 
 // Counts an endorsement. If it completes a version, that becomes the latest and the deputies get

@@ -24,6 +24,14 @@ fn decline_of(version: Version, broken: Condition? = none) -> Message {
   :decline(Decline { version, broken })
 }
 
+fn Museum.gets_decline(edit self, of: Version, at: Tick = 0) -> List<Letter> {
+  @receive(at, :museum(2), decline_of(of))
+}
+
+fn restatement(party: Party, of: Version, held: Number = 1) -> Message {
+  :restatement(endorsement(party, of), held)
+}
+
 fn filing_of(of: Version, endorsers: [Party]) -> Letter {
   Letter { to: :referee, message: :filing(certificate(of, endorsers)) }
 }
@@ -178,4 +186,82 @@ test "a museum that has declined the last number can still endorse, but not prop
   _ = museum.gets_proposal(0, version(Int.max_value(), custodian: 2))
   expect museum.decide(0, :propose(terms())) fails :out_of_numbers
   expect museum.gets_proposal(0, version(2)) == to_both(:endorsement(endorsement(1, version(2))))
+}
+
+test "a museum restates once every version that it's waiting on is declined, in either order" {
+  var museum = new_museum()
+  awaited = [version(2, custodian: 1), version(3, custodian: 1)]
+  for it in awaited { _ = museum.gets_proposal(0, it) }
+  for other in [version(2), version(3), version(9, custodian: 1)] {
+    expect museum.gets_decline(other).is_empty()
+  }
+
+  first = each(0, 1)
+  expect museum.gets_decline(awaited[first], at: 3).is_empty() and museum.alarm() == 10
+  expect museum.gets_decline(awaited[1 - first], at: 4) == to_both(restatement(1, version(4)))
+  expect museum.alarm() == 14
+
+  // It's now waiting on the restatement too.
+  expect museum.gets_decline(awaited[first]).is_empty()
+}
+
+test "a decline that came first counts against the museum's own proposal and restatement" {
+  var museum = new_museum()
+  for it in [version(2, custodian: 1), version(3)] { expect museum.gets_decline(it).is_empty() }
+  expect museum.decide(0, :propose(terms(1)))
+    == to_both(:proposal(endorsement(1, version(2, custodian: 1))))
+      + to_both(restatement(1, version(3)))
+      + to_both(restatement(1, version(4)))
+}
+
+test "a version that was declined is still endorsed, and can still be agreed" {
+  var museum = new_museum()
+  disputed = version(2, custodian: 1)
+  _ = museum.gets_decline(disputed)
+  expect museum.gets_proposal(0, disputed)
+    == to_both(:endorsement(endorsement(1, disputed))) + to_both(restatement(1, version(3)))
+  _ = museum.gets_endorsement(2, disputed)
+  expect museum.latest() == disputed
+}
+
+test "a museum that couldn't propose doesn't restate" {
+  var museum = new_museum()
+  awaited = version(2, custodian: 1)
+  _ = museum.gets_proposal(0, awaited)
+  _ = museum.decide(0, each(:refuse, :file))
+  expect museum.gets_decline(awaited).is_empty()
+
+  museum = new_museum()
+  _ = museum.gets_proposal(0, version(Int.max_value()))
+  expect museum.gets_decline(version(Int.max_value())).is_empty() and museum.alarm() == 10
+}
+
+test "a restatement is numbered above what the museum has declined" {
+  var museum = new_museum(conditions: [:bars(2)])
+  _ = museum.gets_proposal(0, version(2, custodian: 1))
+  _ = museum.gets_proposal(0, version(6, custodian: 2))
+  expect museum.gets_decline(version(2, custodian: 1)) == to_both(restatement(1, version(7)))
+}
+
+test "identical restatements endorse each other, and none tries again in a clash" {
+  var museum = new_museum()
+  _ = museum.decide(0, :propose(terms(1)))
+  _ = museum.gets_decline(version(2, custodian: 1))
+  rival = version(each(2, 3), custodian: 2)
+  expect museum.gets_proposal(2, rival).is_empty()
+  expect museum.receive(0, :museum(2), restatement(2, rival)).is_empty()
+  for party in [0, 2] {
+    _ = museum.receive(0, :museum(party), restatement(party, version(3)))
+  }
+
+  expect museum.latest() == version(3)
+}
+
+test "an ordinary proposal tries again against anyone's restatement, unless they're the same" {
+  var museum = new_museum()
+  rival = each(0, 2)
+  _ = museum.decide(0, :propose(terms(1)))
+  expect museum.receive(0, :museum(rival), restatement(rival, version(2)))
+    == to_both(:proposal(endorsement(1, version(3, custodian: 1))))
+  expect museum.receive(0, :museum(rival), restatement(rival, version(3, custodian: 1))).is_empty()
 }

@@ -24,8 +24,9 @@ pub type Message =
   | proposal(Endorsement)     // The proposer's endorsement, which asks for everyone else's.
   | endorsement(Endorsement)  // An answer to a proposal.
   | decline(Decline)
+  | restatement(Endorsement, of: Number)  // A proposal of the terms of a version that's held.
   | briefing(Certificate)  // A museum's latest version, for its deputy.
-  | filing(Certificate)    // A version for the referee, to open a dispute or to challenge.
+  | filing(Certificate)  // A version for the referee, to open a dispute or to challenge.
   | notice(Notice)
 
 // The network adds the sender, so a node can't pose as another.

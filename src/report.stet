@@ -38,6 +38,8 @@ fn remarks(scenario: Scenario, outcome: Outcome) -> Text {
     name = scenario.name_of(remark.by)
     text.add(match remark.gist {
       :declined(it) => "{name} declined {describe(scenario, it.version)} at tick {remark.at}: {why(scenario, it)}.\n"
+      :restated(held, number) =>
+        "{name} restated version {held} as version {number} at tick {remark.at}.\n"
     })
   }
 

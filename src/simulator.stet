@@ -4,7 +4,7 @@ import ./endorsements { Certificate, Seal }
 import ./museum { Breach, CantPropose, Museum }
 import ./network { Event, Network }
 import ./protocol { Decline, Letter, Node, Tick }
-import ./record { Party, Version }
+import ./record { Number, Party, Version }
 import ./referee { Referee }
 import ./scenario { Cue, Scenario }
 import ./signer { Signer }
@@ -22,7 +22,7 @@ pub data Skipped { cue: Cue, reason: Text }
 
 // Something that a museum told all the others, and that the report lists.
 pub data Remark { at: Tick, by: Node, gist: Gist }
-pub type Gist = declined(Decline)
+pub type Gist = declined(Decline) | restated(held: Number, number: Number)
 
 pub data Outcome {
   referee: Referee,
@@ -137,7 +137,11 @@ fn Simulation.handle(edit self, scenario: Scenario, event: Event) -> Step {
 // Every other museum is sent a copy of a remark, so only the first one's counts.
 fn gist_of(sender: Node, letter: Letter) -> Gist? {
   if letter.to != :museum(if sender == :museum(0) { 1 } else { 0 }) { return none }
-  if letter.message is :decline(decline) { :declined(decline) } else { none }
+  match letter.message {
+    :decline(decline) => :declined(decline)
+    :restatement(proposal, held) => :restated(held, proposal.version.number)
+    :proposal(_) | :endorsement(_) | :briefing(_) | :filing(_) | :notice(_) => none
+  }
 }
 
 fn Simulation.latest_of(self, node: Node) -> Version? {

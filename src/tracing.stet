@@ -40,6 +40,8 @@ fn receiving(sender: Str, message: Message) -> Text {
     :proposal(it) => "gets {sender}'s proposal of version {it.version.number}"
     :endorsement(it) => "gets {sender}'s endorsement of version {it.version.number}"
     :decline(it) => "hears that {sender} declines version {it.version.number}"
+    :restatement(it, held) =>
+      "gets {sender}'s restatement of version {held} as version {it.version.number}"
     :briefing(it) | :filing(it) => "gets version {it.version.number} from {sender}"
     :notice(:standing(number)) => "hears that version {number} stands"
     :notice(:closed(number)) => "hears that the record closed on version {number}"
@@ -51,6 +53,7 @@ fn sending(scenario: Scenario, letter: Letter) -> Text {
     :proposal(it) => "proposes {describe(scenario, it.version)}"
     :endorsement(_) => "endorses it"
     :decline(it) => "declines {describe(scenario, it.version)}: {why(scenario, it)}"
+    :restatement(it, held) => "restates version {held} as version {it.version.number}"
     :briefing(_) => "briefs {scenario.name_of(letter.to)}"
     :filing(it) => "files version {it.version.number}"
     :notice(:standing(number)) => "announces that version {number} stands"

@@ -66,7 +66,12 @@ pub fn Watcher.receive(edit self, from: Node, message: Message) -> List<Letter> 
   match message {
     :briefing(certificate) => @keep(certificate)
     :notice(notice) if from is :referee => @heed(notice)
-    :notice(_) | :proposal(_) | :endorsement(_) | :decline(_) | :filing(_) => []
+    :notice(_)
+      | :proposal(_)
+      | :endorsement(_)
+      | :decline(_)
+      | :restatement(_, _)
+      | :filing(_) => []
   }
 }
 
