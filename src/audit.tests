@@ -1,8 +1,9 @@
 // Checks the rules over whole runs. It works from the letters on the network, and calls none of the
 // nodes' code, so that a slip there isn't repeated here.
 import ./endorsements { Certificate }
+import ./haggling { Turn, check_haggling }
 import ./inventor { invent }
-import ./ordeals { ordeal }
+import ./ordeals { haggle, ordeal }
 import ./parser
 import ./protocol { Message, Node, Notice, Tick }
 import ./record { Party, Version }
@@ -35,7 +36,11 @@ type Reached = Map<Case, Int>
 fn play(text: Str, seed: Int) -> Run {
   scenario = parser.parse(text)
   var steps = List<Step>()
-  outcome = simulator.run(scenario, seed, step => steps.push(step))
+  outcome = simulator.run(scenario, seed, step => {
+    steps.push(step)
+    expect steps.size < 100_000  // Every run ends, and these are small.
+  })
+
   final = outcome.referee.final_version()
   Run { scenario, steps, final, holdings: outcome.holdings, report: report(scenario, outcome) }
 }
@@ -54,7 +59,8 @@ fn Run.endorsed_by(self, party: Party) -> Set<Version> {
   var versions = Set.of([Version { number: 1, terms: @scenario.first_terms }])
   for step in @steps {
     for letter in step.sent {
-      if step.event.node == :museum(party) and letter.message is :proposal(it) | :endorsement(it) {
+      if step.event.node == :museum(party)
+          and letter.message is :proposal(it) | :endorsement(it) | :restatement(it, _) {
         expect it.party == party
         versions.add(it.version)
       }
@@ -112,9 +118,9 @@ fn Run.agreements(self, party: Party) -> List<(Tick, Version)> {
   for step in @steps {
     if step.event.node != :museum(party) { continue }
     var messages = step.sent.map(letter => letter.message), agreed: Version? = none
-    if step.event.cause is :delivery(_, message) { messages.push(message) }
+    if step.event.cause is :delivery(_, message) { messages.insert(0, message) }
     for message in messages {
-      if message is :proposal(it) | :endorsement(it) {
+      if message is :proposal(it) | :endorsement(it) | :restatement(it, _) {
         endorsers.get_or_insert(it.version, Set()).add(it.party)
         is_newer = agreements.all(((_, held)) => held.number < it.version.number)
         if is_newer and endorsers[it.version].size == @scenario.museums.size { agreed = it.version }
@@ -210,7 +216,7 @@ fn Run.check_no_rollback(self, party: Party, final: Version, edit reached: Reach
 fn Run.check_giving_up(self, party: Party, edit reached: Reached) {
   own = @steps.filter(step => step.event.node == :museum(party))
   last_endorsement = own.last_where(step => {
-    step.sent.any(letter => letter.message is :proposal(_) | :endorsement(_))
+    step.sent.any(letter => letter.message is :proposal(_) | :endorsement(_) | :restatement(_, _))
   }) else return
 
   due = @next_online(:museum(party), last_endorsement.event.at + @scenario.patience) else return
@@ -332,7 +338,7 @@ fn Run.check_printed_conclusion(self, deadline: Tick, final: Version) {
   expect @report.ends_with(ending)
 }
 
-fn audit(text: Str, delays: Int, edit reached: Reached) {
+fn audit(text: Str, delays: Int, edit reached: Reached) -> Set<Turn> {
   run = play(text, delays)
   run.check_network()
   final = run.final else panic("an audited scenario ends with a filing")
@@ -349,37 +355,54 @@ fn audit(text: Str, delays: Int, edit reached: Reached) {
     run.check_giving_up(party, edit reached)
     run.check_no_rollback(party, final, edit reached)
   }
+
+  check_haggling(run.scenario, run.steps, run.report)
 }
 
 test "every rule holds in a random scenario" (story: Int, delays: Int) {
   var reached = Reached()
-  audit(invent(story), delays, edit reached)
+  _ = audit(invent(story), delays, edit reached)
 }
 
 test "every rule holds in 2,000 scenarios, in which museums and deputies often have to answer" {
   set_time_limit(120s)
   var reached = Reached()
-  for seed in 0..2000 { audit(invent(seed), seed, edit reached) }
+  for seed in 0..2000 { _ = audit(invent(seed), seed, edit reached) }
   expect reached[:by_museum] >= 200 and reached[:by_deputy_alone] >= 20
 }
 
 test "every rule holds in a harsh scenario" (story: Int, delays: Int) {
   var reached = Reached()
-  audit(ordeal(story), delays, edit reached)
+  _ = audit(ordeal(story), delays, edit reached)
 }
 
 test "every rule holds in 5,000 harsh scenarios, which reach each hard case often" {
   set_time_limit(120s)
   var reached = Reached()
-  for seed in 0..5000 { audit(ordeal(seed), seed, edit reached) }
+  for seed in 0..5000 { _ = audit(ordeal(seed), seed, edit reached) }
   expect Case.all.filter(case => (reached.get(case) else 0) < 50) == []
 }
 
 test "every rule holds in 300 harsh scenarios with 6 to 20 museums" {
   set_time_limit(120s)
   var reached = Reached()
-  for seed in 0..300 { audit(ordeal(seed, 6, 20), seed, edit reached) }
+  for seed in 0..300 { _ = audit(ordeal(seed, 6, 20), seed, edit reached) }
   expect reached[:by_museum] >= 100 and reached[:by_deputy_alone] >= 10
+}
+
+test "every rule holds in a scenario with conditions" (story: Int, delays: Int) {
+  var reached = Reached()
+  _ = audit(haggle(story, most_museums: 8), delays, edit reached)
+}
+
+test "every rule holds in 4,000 scenarios with conditions, which reach each hard turn often" {
+  set_time_limit(120s)
+  var reached = Reached(), turns = Map<Turn, Int>()
+  for seed in 0..4000 {
+    for turn in audit(haggle(seed), seed, edit reached) { turns.increment(turn) }
+  }
+
+  expect Turn.all.filter(turn => (turns.get(turn) else 0) < 20) == []
 }
 
 type EarlyTick = Int where 0 <= it <= 12
@@ -400,4 +423,28 @@ test "honest museums whose proposals cross all end on one new version, with no r
   run = play(text, seed)
   expect run.final is none
   expect run.holdings[0].number > 1 and run.holdings.all((_, held) => held == run.holdings[0])
+}
+
+// Nobody runs out of patience here, so a dispute can't be what stops them.
+test "honest museums stop by themselves, however declines, restatements and clashes meet" (
+  proposals: Proposals,
+  bars: List<(City, City)>,
+  seed: Int,
+) {
+  var text = City.all.map(city => "museum {city.name}\n").join("")
+  text.add("artwork Heron\nrecord oslo 2027-03-01 2027-03-31\ndelay 1 5\npatience 1000000000\n")
+  for (by, barred) in bars {
+    if barred != :oslo { text.add("condition {by.name} bars {barred.name}\n") }
+  }
+
+  for it in proposals {
+    text.add("at {it.at} {it.by.name} proposes {it.custodian.name} 2027-04-01 2027-04-30\n")
+  }
+
+  run = play(text, seed)
+  _ = check_haggling(run.scenario, run.steps, run.report)
+  expect run.holdings.all((_, held) => held == run.holdings[0])
+
+  // A lone proposal never ends the loan.
+  if proposals.size == 1 { expect run.final is none }
 }

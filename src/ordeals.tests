@@ -17,19 +17,64 @@ const last_tick = 60
 pub fn ordeal(seed: Int, fewest_museums: Size = 2, most_museums: Size = 4) -> Text {
   var it = Ordeal { rng: random.new(seed), lines: ["artwork Heron"] }
   museums = it.rng.between(fewest_museums, most_museums)
-  it.write_members(museums)
-  it.write_settings()
+  it.write_members(museums, cheat_chance: 0.4)
+  first_terms = it.terms()
+  it.write_settings(first_terms)
   it.write_moves()
   it.write_outages()
   it.write_last_filing()
   it.lines.join("\n")
 }
 
-fn Ordeal.write_members(edit self, museums: Int) {
+// An ordeal with conditions, false declines and bursts of proposals. In half, everyone is honest.
+pub fn haggle(seed: Int, most_museums: Size = 4) -> Text {
+  var it = Ordeal { rng: random.new(seed), lines: ["artwork Heron"] }
+  museums = it.rng.between(2, most_museums)
+  cheat_chance = if it.rng.chance(0.5) { 0.0 } else { 0.4 }
+  it.write_members(museums, cheat_chance)
+  it.write_settings("M0 2027-03-01 2027-03-29")
+  it.write_conditions()
+  it.write_moves()
+  it.write_bursts()
+  it.write_outages()
+  it.write_last_filing()
+  it.lines.join("\n")
+}
+
+fn Ordeal.write_conditions(edit self) {
+  for _ in 0..@rng.between(1, 4) {
+    name = @rng.choice(@museums.filter(name => not @cheats.has(name))) else return
+    condition = match @rng.below(3) {
+      0 => "within 2027-03-01 2027-03-{@rng.between(29, 30)}"
+      1 => "days {@rng.between(29, 30)}"
+      else => "bars M{@rng.between(1, @museums.size - 1)}"
+    }
+
+    @lines.push("condition {name} {condition}")
+  }
+}
+
+fn Ordeal.write_bursts(edit self) {
+  for _ in 0..@rng.below(8) { @write(@rng.below(20), @any_museum(), "proposes {@terms()}") }
+  for name in copy @cheats {
+    for _ in 0..@rng.below(8) {
+      at = @rng.below(30)
+      @write(at, name, "declines version {@rng.between(1, 6)}")
+    }
+
+    // By offering a restatement to itself, it can decline that before anyone has made it.
+    for number in 3..@rng.between(3, 7) {
+      @write(0, name, "offers version {number} M0 2027-03-01 2027-03-29 to {name}")
+      @write(0, name, "declines version {number}")
+    }
+  }
+}
+
+fn Ordeal.write_members(edit self, museums: Int, cheat_chance: F64) {
   for party in 0..museums {
     name = "M{party}"
     @museums.push(name)
-    if @rng.chance(0.4) { @cheats.push(name) }
+    if @rng.chance(cheat_chance) { @cheats.push(name) }
     @lines.push("museum {name}{if @cheats.has(name) { " dishonest" } else { "" }}")
   }
 
@@ -40,9 +85,8 @@ fn Ordeal.write_members(edit self, museums: Int) {
   }
 }
 
-fn Ordeal.write_settings(edit self) {
-  terms = @terms()
-  @lines.push("record {terms}")
+fn Ordeal.write_settings(edit self, first_terms: Str) {
+  @lines.push("record {first_terms}")
   @lines.push("period {@rng.between(1, 16)}")
   @lines.push("patience {@rng.between(1, 60)}")
   @lines.push("delay 1 {@rng.between(1, 3)}")

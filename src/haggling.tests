@@ -1,0 +1,230 @@
+// The audit's checks of conditions, declines, restatements and clashes. They replay each honest
+// museum's mail through a slow, plain model, which calls none of the nodes' code.
+import ./conditions { Condition }
+import ./protocol { Decline, Message }
+import ./record { Party, Terms, Version }
+import ./scenario { Scenario }
+import ./simulator { Step }
+
+// The turns that a set of runs has to reach, or it would show little.
+pub type Turn =
+  | kept_silent
+  | declined_and_tried_again
+  | tried_again_against_earlier_restater
+  | restated_with_no_decline_in_the_mail
+  | restated_twice_at_once
+  | agreed_to_restate_a_change
+
+// What a museum tells the others, less the endorsement that goes with it.
+type Word = proposes(Version) | endorses(Version) | restates(Version, of: Int) | declines(Decline)
+
+fn word_in(message: Message) -> Word? {
+  match message {
+    :proposal(it) => :proposes(it.version)
+    :endorsement(it) => :endorses(it.version)
+    :restatement(it, held) => :restates(it.version, held)
+    :decline(it) => :declines(it)
+    else => none
+  }
+}
+
+fn breaks(terms: Terms, condition: Condition) -> Bool {
+  days = terms.from.through(terms.until)
+  match condition {
+    :within(from, until) => days.any(day => day < from or day > until)
+    :days(most) => days.size > most
+    :bars(party) => terms.custodian == party
+  }
+}
+
+type Model {
+  party: Party,
+  museums: Size,
+  conditions: List<Condition>,
+  held: Version,
+  endorsed: List<Version>,
+  endorsers: Map<Version, Set<Party>> = Map(),
+  declined: List<Version> = [],
+  heard_declined: List<Version> = [],
+  said: List<Word> = [],
+  is_silent: Bool = false,
+}
+
+fn Model.broken_by(self, terms: Terms) -> Condition? {
+  @conditions.first_where(condition => breaks(terms, condition))
+}
+
+fn Model.count(edit self, party: Party, version: Version) {
+  @endorsers.get_or_insert(version, Set()).add(party)
+  if @endorsers[version].size == @museums and version.number > @held.number { @held = version }
+}
+
+fn Model.endorse(edit self, version: Version, word: Word) {
+  @said.push(word)
+  @endorsed.push(version)
+  @count(@party, version)
+}
+
+fn Model.next(self, terms: Terms) -> Version {
+  highest = (@endorsed + @declined).map(it => it.number).max() else panic("it endorsed version 1")
+  Version { number: highest + 1, terms }
+}
+
+fn Model.propose(edit self, terms: Terms) {
+  if @is_silent or @broken_by(terms) is not none { return }
+  version = @next(terms)
+  @endorse(version, :proposes(version))
+}
+
+fn Model.consider(
+  edit self,
+  from: Party,
+  version: Version,
+  is_restated: Bool,
+  edit turns: Set<Turn>,
+) {
+  @count(from, version)
+  broken = @broken_by(version.terms)
+  if @is_silent {
+    if broken is not none { turns.add(:kept_silent) }
+    return
+  }
+
+  if broken is not none {
+    @said.push(:declines(Decline { version, broken }))
+    @declined.push(version)
+  }
+
+  last = @endorsed[@endorsed.size - 1]
+  is_clash = last.number == version.number and last != version and last != @held
+  if is_clash and @said.has(:proposes(last)) and (is_restated or @party < from) {
+    @propose(last.terms)
+    if broken is not none { turns.add(:declined_and_tried_again) }
+    if from < @party { turns.add(:tried_again_against_earlier_restater) }
+  } else if broken is none and version.number > last.number {
+    @endorse(version, :endorses(version))
+  }
+}
+
+fn Model.must_restate(self) -> Bool {
+  awaited = @endorsed.filter(it => it.number > @held.number)
+  not @is_silent and not awaited.is_empty() and awaited.all(it => @heard_declined.has(it))
+}
+
+fn Model.follow(edit self, step: Step, is_online: Bool, edit turns: Set<Turn>) {
+  match step.event.cause {
+    :cue(cue) if is_online => {
+      if cue.action is :decide(:propose(terms)) { @propose(terms) }
+      if cue.action is :decide(:refuse) { @is_silent = true }
+    }
+    :delivery(_, :proposal(it)) => @consider(it.party, it.version, false, edit turns)
+    :delivery(_, :restatement(it, _)) => @consider(it.party, it.version, true, edit turns)
+    :delivery(_, :endorsement(it)) => @count(it.party, it.version)
+    :delivery(_, :decline(it)) => @heard_declined.push(it.version)
+    :delivery(:referee, _) => @is_silent = true
+    else => {}
+  }
+
+  if step.sent.any(letter => letter.to is :referee) { @is_silent = true }
+  while @must_restate() {
+    version = @next(@held.terms)
+    @endorse(version, :restates(version, @held.number))
+    if step.event.cause is not :delivery(_, :decline(_)) {
+      turns.add(:restated_with_no_decline_in_the_mail)
+    }
+
+    if @must_restate() { turns.add(:restated_twice_at_once) }
+  }
+}
+
+fn words_to(step: Step, party: Party) -> List<Word> {
+  step.sent.filter(letter => letter.to == :museum(party)).filter_map(it => word_in(it.message))
+}
+
+// In each step, the museum tells every other one just what the model does.
+fn replay(scenario: Scenario, steps: [Step], party: Party, edit turns: Set<Turn>) -> Model {
+  first = Version { number: 1, terms: scenario.first_terms }
+  var model = Model {
+    party,
+    museums: scenario.museums.size,
+    conditions: scenario.museums[party].conditions,
+    held: first,
+    endorsed: [first],
+  }
+
+  var is_online = true
+  for step in steps {
+    if step.event.node != :museum(party) { continue }
+    if step.event.cause is :cue(cue) and cue.action is :go_offline | :come_online {
+      is_online = cue.action is :come_online
+    }
+
+    before = model.said.size
+    model.follow(step, is_online, edit turns)
+    for other in 0..model.museums {
+      if other != party { expect words_to(step, other) == model.said[before..] }
+    }
+  }
+
+  model
+}
+
+// A version is agreed if everyone endorsed it, whether or not anyone saw that.
+fn check_nothing_undone(models: [Model], edit turns: Set<Turn>) {
+  agreed = models[0].endorsed.filter(it => models.all(model => model.endorsed.has(it)))
+  for word in models.flat_map(model => model.said) {
+    if word is :restates(version, _) and agreed.has(version) {
+      below = agreed.filter(it => it.number < version.number).max_by(it => it.number)
+      expect below?.terms == version.terms
+      if version.terms != agreed[0].terms { turns.add(:agreed_to_restate_a_change) }
+    }
+  }
+}
+
+fn report_line(scenario: Scenario, name: Str, tick: Int, word: Word) -> Text? {
+  if word is :restates(version, held) {
+    return "{name} restated version {held} as version {version.number} at tick {tick}.\n"
+  }
+
+  :declines(decline) = word else return none
+  reason: Text = match decline.broken {
+    some(:within(from, until)) => "outside {from} to {until}"
+    some(:days(most)) => "over its {most}-day limit"
+    some(:bars(party)) => "it bars {scenario.museums[party].name}"
+    none => "no reason given"
+  }
+
+  terms = decline.version.terms
+  custody = "{scenario.museums[terms.custodian].name}, {terms.from} to {terms.until}"
+  "{name} declined version {decline.version.number} ({custody}) at tick {tick}: {reason}.\n"
+}
+
+fn check_printed_remarks(scenario: Scenario, steps: [Step], report: Str) {
+  var section = ""
+  for step in steps {
+    :museum(party) = step.event.node else continue
+    for word in words_to(step, (party + 1) % scenario.museums.size) {
+      section.add(report_line(scenario, scenario.museums[party].name, step.event.at, word) else "")
+    }
+  }
+
+  printed =
+    report.split_text("\n\n").filter(it => it.contains(" declined ") or it.contains(" restated "))
+  expect printed.map(it => "{it}\n") == [section].filter(it => not it.is_empty())
+}
+
+pub fn check_haggling(scenario: Scenario, steps: [Step], report: Str) -> Set<Turn> {
+  var turns = Set<Turn>(), models = List<Model>()
+  for party, museum in scenario.museums {
+    if museum.is_honest { models.push(replay(scenario, steps, party, edit turns)) }
+  }
+
+  // The audit checks that every honest museum endorsed the final record, so this covers that too.
+  for model in models {
+    expect model.endorsed.all(it => model.broken_by(it.terms) is none)
+  }
+
+  if models.size == scenario.museums.size { check_nothing_undone(models, edit turns) }
+  check_printed_remarks(scenario, steps, report)
+  turns
+}
