@@ -48,8 +48,16 @@ repeat 0 0 'Cairo offers version 2 TERMS to Oslo Lima' > rivals
   repeat 10 10 'Cairo forges version NUMBER Cairo 2027-04-01 2027-04-30'
 } > cheating
 
+# Every version in the pile is declined, from the first on, and then more are proposed in vain.
+{
+  echo 'condition Lima within 0001-01-01 2999-12-31'
+  repeat 10 0 'Cairo declines version NUMBER'
+  repeat 10 10 'Oslo proposes Oslo 2027-04-01 3000-01-01'
+  echo 'at 2000000 Lima files'
+} > declining
+
 for pile in agreed waiting rivals; do
-  for actions in cooperating cheating; do
+  for actions in cooperating cheating declining; do
     cat opening $pile $actions | timeout 40 "$PROGRAM" run - > out ||
       { echo "$actions over $pile versions failed or took too long"; exit 1; }
     grep -q '^Final record: ' out

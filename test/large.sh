@@ -35,6 +35,26 @@ grep -qxF 'M2 holds version 200001 (M2, 2027-04-01 to 2027-04-30)' out
 } | timeout 40 "$PROGRAM" run - > out
 grep -qxF 'Final record: version 100001 (M2, 2027-04-01 to 2027-04-30)' out
 
+# Half of 1,000 museums decline a proposal, and the others restate.
+{
+  scenario 1000 1 | sed '$d'
+  seq 2 2 998 | sed 's/.*/condition M& bars M2/'
+} | timeout 40 "$PROGRAM" run - > out
+[ "$(grep -c '^M[0-9]* declined version 2 ' out)" = 499 ]
+[ "$(grep -c '^M[0-9]* holds version 3 (M1, 2027-03-01 to 2027-03-31)$' out)" = 999 ]
+
+# A museum waits on 100,000 versions, and only restates when the last of them has been declined.
+{
+  scenario 3 100000 | sed '$d'
+  echo 'delay 2 2'
+  echo 'patience 1000000000'
+  echo 'condition M2 bars M2'
+  echo 'at 0 M2 goes offline'
+  echo 'at 2000000 M2 comes online'
+} | timeout 40 "$PROGRAM" run - > out
+[ "$(grep -c ' restated ' out)" = 1 ]
+grep -qxF 'M2 holds version 100002 (M1, 2027-03-01 to 2027-03-31)' out
+
 # The longest times that a scenario can name add up without overflow.
 {
   scenario 3 0 | sed '$d'
