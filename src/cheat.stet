@@ -70,7 +70,7 @@ pub fn Cheat.play(edit self, trick: Trick) -> List<Letter> {
     }
     :decline(number) => {
       version = @leaders.get(number) else fail CantCheat.unknown_version
-      @roster.to_other_museums(@seal.party, :decline(Decline { version, broken: none }))
+      @roster.to_other_museums(@seal.party, :decline(Frozen.of(Decline { version, broken: none })))
     }
     :file_latest => [filing(@latest())]
     :file(number) => [filing(@best_numbered(number) else fail CantCheat.unknown_version)]

@@ -23,7 +23,11 @@ test "a cheat files the version that a search of all its mail would pick" (inbox
     expect best is some(fullest) and cheat.play(:file(mail.number)) == [filing(fullest)]
 
     // It declines the one that it would file, and forgets nothing.
-    message = Message.decline(Decline { version: best?.version else panic("seen"), broken: none })
+    message = Message.decline(Frozen.of(Decline {
+      version: best?.version else panic("seen"),
+      broken: none,
+    }))
+
     expect cheat.play(:decline(mail.number))
       == [Letter { to: :museum(0), message }, Letter { to: :museum(1), message }]
   }

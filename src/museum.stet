@@ -142,9 +142,10 @@ fn Museum.restate(edit self, now: Tick) -> List<Letter> {
   claim if @watcher.latest != old @watcher.latest { @briefs_deputies(result) }
   claim @watcher.keeps_track(old @watcher, none, result)
 
-  // This only repeats if a cheat has declined the restatement in advance.
+  // This only repeats if a cheat has declined the restatement in advance. The waitlist is asked
+  // first, so that it drops what has been agreed.
   var letters = List<Letter>()
-  while @is_waiting() and @waitlist.is_all_declined(above: @watcher.number()) {
+  while @waitlist.is_all_declined(above: @watcher.number()) and @is_waiting() {
     held = @latest()
     own = @endorse_next(now, held.terms) catch _ { break }
     letters += @to_others(:restatement(own, of: held.number)) + @tally(own)
@@ -174,7 +175,7 @@ fn Museum.decline(edit self, version: Version) -> List<Letter> {
   if @watcher.knows_of_dispute() or @is_refusing { return [] }
   broken = first_broken(@signer.conditions, version.terms) else return []
   @highest_declined = max(@highest_declined, version.number)
-  @to_others(:decline(Decline { version, broken }))
+  @to_others(:decline(Frozen.of(Decline { version, broken })))
 }
 
 fn Museum.answer(

@@ -21,7 +21,7 @@ fn to_both(message: Message) -> List<Letter> {
 }
 
 fn decline_of(version: Version, broken: Condition? = none) -> Message {
-  :decline(Decline { version, broken })
+  :decline(Frozen.of(Decline { version, broken }))
 }
 
 fn Museum.gets_decline(edit self, of: Version, at: Tick = 0) -> List<Letter> {

@@ -50,8 +50,9 @@ pub fn Network.send(edit self, from: Node, letter: Letter) {
   @schedule(Event { at, node: letter.to, cause: :delivery(from, letter.message) })
 }
 
-// Moves time on to the next event, or returns none if nothing more will happen.
-pub fn Network.next(edit self) -> Event? {
+// Moves time on to the next event, or returns none if nothing more will happen. Most of a run is
+// spent moving events about in the queue, which `simd` speeds up.
+pub simd fn Network.next(edit self) -> Event? {
   loop {
     queued = try @queue.pop(is_earlier)
     @now = queued.event.at

@@ -21,9 +21,9 @@ pub type Notice =
 pub data Decline { version: Version, broken: Condition? }
 
 pub type Message =
-  | proposal(Endorsement)     // The proposer's endorsement, which asks for everyone else's.
+  | proposal(Endorsement)  // The proposer's endorsement, which asks for everyone else's.
   | endorsement(Endorsement)  // An answer to a proposal.
-  | decline(Decline)
+  | decline(Frozen<Decline>)  // Held in line, it would make every message larger and slower.
   | restatement(Endorsement, of: Number)  // A proposal of the terms of a version that's held.
   | briefing(Certificate)  // A museum's latest version, for its deputy.
   | filing(Certificate)  // A version for the referee, to open a dispute or to challenge.

@@ -113,7 +113,7 @@ fn Simulation.new(scenario: Scenario, seed: Int) -> Simulation {
   simulation
 }
 
-fn Simulation.handle(edit self, scenario: Scenario, event: Event) -> Step {
+fn Simulation.handle(edit self, scenario: Scenario, take event: Event) -> Step {
   node = event.node
   held = @latest_of(node)
   alarm = @alarm_of(node)
