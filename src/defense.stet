@@ -57,7 +57,7 @@ pub fn museum_does_its_part(
   first: Certificate,
   life: [(Tick, Input)],
 ) -> ProofOnly<Bool> {
-  proved require signer.history.has(first.version)
+  proved require signer.history.has(first.version) and signer.highest == first.version.number
   claim result
 
   party = signer.party()

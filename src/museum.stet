@@ -1,6 +1,6 @@
 // The rules that an honest museum follows.
 import sorted { SortedMap }
-import ./conditions { Condition, first_broken }
+import ./conditions { Condition, first_broken, meets_all }
 import ./endorsements { Certificate, Endorsement }
 import ./protocol { Decline, Letter, Message, Node, Roster, Tick }
 import ./record { Number, Party, Terms, Version }
@@ -34,6 +34,10 @@ pub unique type Museum {
   endorsed_at: Tick = 0,
   is_refusing: Bool = false,
 }
+  // It never loses track of a version that it endorsed above the one that it holds.
+  claim every version in @signer.history {
+    version.number <= @watcher.number() or @waitlist.knows_of(version)
+  }
 
 // `first` is the version that everyone endorsed when the loan was made.
 pub fn Museum.new(
@@ -42,7 +46,8 @@ pub fn Museum.new(
   patience: Size,
   first: Certificate,
 ) -> Museum {
-  proved require signer.history.has(first.version)  // So its number is taken.
+  proved require signer.history.has(first.version)       // So its number is taken.
+  proved require signer.highest == first.version.number  // So it's waiting on nothing.
 
   Museum { roster, patience, signer, watcher: Watcher.new(roster.museums, first) }
 }
@@ -80,7 +85,14 @@ pub fn Museum.receive(edit self, now: Tick, from: Node, message: Message) -> Lis
   claim if @watcher.latest != old @watcher.latest { @briefs_deputies(result) }
   claim @watcher.keeps_track(old @watcher, notice_in(from, message), result)
 
-  replies: List<Letter> = match message {
+  @react(now, from, message) + @restate(now)
+}
+
+fn Museum.react(edit self, now: Tick, from: Node, message: Message) -> List<Letter> {
+  claim if @watcher.latest != old @watcher.latest { @briefs_deputies(result) }
+  claim @watcher.keeps_track(old @watcher, notice_in(from, message), result)
+
+  match message {
     :proposal(proposal) | :restatement(proposal, _) => @tally(proposal)
       + @decline(proposal.version)
       + @answer(now, proposal, is_restatement: message is :restatement(_, _))
@@ -92,8 +104,6 @@ pub fn Museum.receive(edit self, now: Tick, from: Node, message: Message) -> Lis
     :notice(_) => @watcher.receive(from, message)
     :briefing(_) | :filing(_) => []
   }
-
-  replies + @restate(now)
 }
 
 fn Museum.is_waiting(self) -> Bool { @signer.highest > @watcher.number() }
@@ -146,12 +156,32 @@ fn Museum.restate(edit self, now: Tick) -> List<Letter> {
   // first, so that it drops what has been agreed.
   var letters = List<Letter>()
   while @waitlist.is_all_declined(above: @watcher.number()) and @is_waiting() {
-    held = @latest()
-    own = @endorse_next(now, held.terms) catch _ { break }
-    letters += @to_others(:restatement(own, of: held.number)) + @tally(own)
+    letters += @restate_once(now) catch _ { break }
   }
 
   letters
+}
+
+fn Museum.restate_once(edit self, now: Tick) -> List<Letter> {
+  // It never restates past a version that it endorsed, unless it has heard that one declined.
+  proved require every version in @signer.history {
+    version.number <= @watcher.number() or @waitlist.declined.has(version)
+  }
+
+  claim if succeeds {
+    every letter in result {
+      if letter.message is :restatement(own, number) {
+        Version { number, terms: own.version.terms } == old @watcher.latest.version
+      }
+    }
+  }
+
+  claim if @watcher.latest != old @watcher.latest { succeeds and @briefs_deputies(result) }
+  claim @watcher.keeps_track(old @watcher, none, if succeeds { result } else { [] })
+
+  held = @latest()
+  own = @endorse_next(now, held.terms)
+  @to_others(:restatement(own, of: held.number)) + @tally(own)
 }
 
 fn Museum.endorse_next(edit self, now: Tick, terms: Terms) -> Endorsement {
@@ -172,6 +202,10 @@ fn Museum.endorse(edit self, now: Tick, version: Version) -> Endorsement? {
 
 // Tells the others if a proposal breaks one of its conditions, whatever its number.
 fn Museum.decline(edit self, version: Version) -> List<Letter> {
+  // It only declines what it will never endorse.
+  claim result.is_empty() or not meets_all(version.terms, @signer.conditions)
+  claim every letter in result { letter.message is :decline(it) and it.version == version }
+
   if @watcher.knows_of_dispute() or @is_refusing { return [] }
   broken = first_broken(@signer.conditions, version.terms) else return []
   @highest_declined = max(@highest_declined, version.number)

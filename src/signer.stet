@@ -1,5 +1,5 @@
 // An honest museum's only way to endorse. It keeps the seal where no other code can reach it.
-import ./conditions { Condition, first_broken }
+import ./conditions { Condition, first_broken, meets_all }
 import ./endorsements { Certificate, Endorsement, Seal, endorsed_by_all }
 import ./record { Party, Version }
 
@@ -16,6 +16,10 @@ pub unique type Signer {
 
   claim every version in @history { version.number <= @highest }
 
+  // It never endorses terms that break its conditions, and those never change.
+  claim every version in @history { meets_all(version.terms, @conditions) }
+  claim every method { @conditions == old @conditions }
+
   // It never forgets a version that it has endorsed.
   claim every method {
     every version in old @history { @history.has(version) }
@@ -23,6 +27,7 @@ pub unique type Signer {
 
 pub fn Signer.new(take seal: Seal, conditions: [Condition] = []) -> Signer {
   claim result.party() == (old seal).party and result.highest == 0
+  claim result.conditions == conditions
 
   Signer { seal, conditions }
 }
@@ -32,7 +37,7 @@ pub fn Signer.party(self) -> Party { @seal.party }
 // Numbers only go up, so the highest one is all that has to be remembered.
 pub fn Signer.endorse(edit self, version: Version) -> Endorsement? {
   claim (result is not none)
-    == (version.number > old @highest and first_broken(@conditions, version.terms) is none)
+    == (version.number > old @highest and meets_all(version.terms, @conditions))
   claim if result is some(made) { made.party == @party() and made.version == version }
   claim @history == if result is none { old @history } else { old @history + [version] }
   claim @highest == if result is none { old @highest } else { version.number }
@@ -67,4 +72,13 @@ pub proof fn one_valid_version_per_number(
   require endorsed_by_all(first, museums) and endorsed_by_all(second, museums)
 
   claim first.version.number != second.version.number or first.version == second.version
+}
+
+// No valid version breaks an honest museum's conditions, whatever the others endorse. So no final
+// record does, and nothing that it declines can ever be agreed.
+pub proof fn valid_versions_meet_conditions(honest: Signer, museums: Size, valid: Certificate) {
+  require honest.party() < museums
+  require is_unforged(valid, honest) and endorsed_by_all(valid, museums)
+
+  claim meets_all(valid.version.terms, honest.conditions)
 }

@@ -49,6 +49,10 @@ pub fn run<E>(scenario: Scenario, seed: Int, observe: fn(Step) fails E) -> Outco
   claim before Cheat.new(seal, _) { scenario.museums.get(seal.party)?.is_honest == false } except [
     observe,
   ]
+  claim before Signer.new(seal, conditions) {
+    scenario.museums.get(seal.party) is some(member) and member.conditions == conditions
+  } except [observe]
+
   claim never uses Seal.endorse except [Signer.endorse, Cheat.endorse, Cheat.play]
 
   // A run has one referee, who goes by the scenario's period and by all of its museums and
@@ -74,6 +78,10 @@ pub fn run<E>(scenario: Scenario, seed: Int, observe: fn(Step) fails E) -> Outco
 }
 
 fn Simulation.new(scenario: Scenario, seed: Int) -> Simulation {
+  claim result.referee.period == scenario.period
+    and result.referee.roster.museums == scenario.museums.size
+    and result.referee.roster.deputies.size == scenario.deputies.size
+
   roster = scenario.roster()
   var simulation = Simulation {
     network: Network.new(scenario.delay, scenario.links, seed),
@@ -114,6 +122,8 @@ fn Simulation.new(scenario: Scenario, seed: Int) -> Simulation {
 }
 
 fn Simulation.handle(edit self, scenario: Scenario, take event: Event) -> Step {
+  claim @referee.period == old @referee.period and @referee.roster == old @referee.roster
+
   node = event.node
   held = @latest_of(node)
   alarm = @alarm_of(node)
