@@ -1,6 +1,9 @@
 # Notes
 
 ## Open questions
+- **Should a museum also stop waiting on a version that lost a clash?** It doesn't, since nobody
+  declined that one. So if the only later proposal is declined, perhaps nobody restates, and the loan
+  goes to the referee though everyone is honest and online. src/simulator.tests has an example.
 - **Should a museum endorse a restatement of a version older than the one that it holds?** It does,
   like any proposal. So a cheat that falsely declines a version can get it undone under a higher
   number, if one museum hears the lie before it sees that version completed. Rule 6 is taken to be

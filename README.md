@@ -89,6 +89,14 @@ in order, before the filings:
 - An honest museum never endorses two different versions with one number, version 1 included. That's
   proved of its signer, and a run is proved to give it one seal, which only the signer uses. So,
   given that its endorsements aren't forged, two valid versions with one number are the same.
+- An honest museum never endorses terms that break its conditions. That's proved of its signer too,
+  which a run is proved to give the scenario's conditions. So, given that its endorsements aren't
+  forged, no valid version breaks them, and so no final record does. Reading the conditions and the
+  calendar's count of days are only tested.
+- The step that declines a version only does so if it breaks one of the museum's conditions.
+- The step that restates proposes the terms that the museum holds, and is only taken when every
+  version that it endorsed above that one is on its list of declines. Keeping that list true, and
+  declining and restating whenever they're due, are only tested.
 - The watcher that keeps the latest version for an honest museum or a deputy only holds a valid one,
   and never goes back to an older one.
 - Whatever mail it gets, in any order, an honest museum sends each new version that it holds to every
@@ -107,11 +115,11 @@ at its docket, and don't cover the printed report.
 **Enforced by the compiler:** only a seal can make an endorsement, only the simulator can issue a
 seal, and only a signer or a dishonest museum can use one.
 
-**Checked at run time:** that version 1 is unanimous, and that the referee's clock never goes back.
+**Checked at run time:** that version 1 is unanimous and meets every condition, and that the referee's clock never goes back.
 
 **Only tested:** the rest of the museums' behavior (what they agree to endorse, counting
-endorsements, clashes and patience), the simulator and its network, seeds, reading scenarios, the
-report and the trace.
+endorsements, numbering, clashes and patience), the simulator and its network, seeds, reading
+scenarios, the report and the trace.
 
 So the whole rule that nobody honest is rolled back is only tested too. An audit checks that a version
 that an honest museum holds is final or superseded, provided that the museum or any one of its
@@ -119,8 +127,13 @@ deputies is online for a tick at which the version and the referee's notice must
 from which its challenge must arrive before the deadline. Only the longest delays of that node's own
 links count. The audit covers 2,000 scenarios from `invent`, and 5,000 harsher ones with several
 deputies for a museum, rival versions offered to different museums, and any link slow. Those have at
-most five museums, and 300 more have 6 to 20. On the same runs it checks the other five rules in
+most five museums, and 300 more have 6 to 20. On the same runs it checks rules 1 to 5 in
 NOTES.md, every delivery, that museums give up on time, and the report's filings and conclusion.
+
+That a restatement never undoes a change among honest museums, and that every run ends, are only
+tested as well. The audit checks them, and all of the above, on 4,000 more scenarios with conditions,
+false declines and bursts of proposals. It compares all that each honest museum tells the others with
+a plain model, and checks the report's declines and restatements.
 
 ## The code
 The nodes' rules use no I/O, and are in src/museum.stet, src/watcher.stet (a deputy) and
@@ -128,4 +141,6 @@ src/referee.stet. src/cheat.stet is the dishonest museum. src/simulator.stet dri
 src/network.stet. src/defense.stet has the proofs about a node's whole life, and isn't part of the
 program. Each version takes a message between every pair of museums, so one version among 1,000
 museums takes about 1.5 s and 370 MB. A clash among n museums can take n tries, so 200 that all
-propose at once take up to about 13 s and 1.8 GB.
+propose at once take up to about 13 s and 1.8 GB. Each museum that declines a try tells all the
+others, so if half of the museums decline the other half's proposals in such a clash, 50 take about
+1 s and 100 take about 30 s. Each proposal is checked against a museum's conditions one by one.

@@ -100,6 +100,17 @@ test "what can't be done is reported" {
     == ["10: it's offline", "12: the record has gone to the referee"]
 }
 
+test "a version that lost a clash was never declined, so it holds up a restatement" {
+  outcome = play([
+    "condition Lima bars Cairo",
+    to_lima,
+    "at 0 Lima proposes Oslo 2027-03-01 2027-03-31",
+    "at 1 Oslo proposes Cairo 2027-03-01 2027-03-31",
+  ])
+  expect outcome.remarks.map(remark => remark.gist is :declined(_)) == [true]
+  expect outcome.referee.final_version() == version(1)
+}
+
 const crooked: Str = "museum Cairo dishonest"
 
 test "a cheat's plain proposal takes the next number, and is agreed like any other" {
