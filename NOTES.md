@@ -1,15 +1,10 @@
 # Notes
 
 ## Open questions
-- **Should a museum also stop waiting on a version that lost a clash?** It doesn't, since nobody
-  declined that one. So if the only later proposal is declined, perhaps nobody restates, and the loan
-  goes to the referee though everyone is honest and online. src/simulator.tests has an example.
-- **Should a museum endorse a restatement of a version older than the one that it holds?** It does,
-  like any proposal. So a cheat that falsely declines a version can get it undone under a higher
-  number, if one museum hears the lie before it sees that version completed. Rule 6 is taken to be
-  about numbers, since a cheat could as well propose the old terms itself.
-- **Which goes first, when a museum both declines a rival and tries again?** The decline does. So the
-  rival may restate before it gets the new try, which then costs one more number.
+- **What should happen when a museum chooses the highest number that it has endorsed, with other
+  terms?** The ticket only skips a lower number, or one that's already held, so it would send this
+  proposal. That breaks rule 3, so the line is skipped, and reported as "version N is out of date".
+  Would a reason of its own be clearer?
 
 ## Rules that must always hold
 1. A version counts only if every museum endorsed exactly that number and those contents.
@@ -23,6 +18,8 @@
 8. When every museum is honest, an agreed restatement has the terms of the highest agreed version
    below it. It never undoes an agreed change.
 9. Every run ends, however declines, restatements and clashes meet.
+10. A proposal with a chosen number first goes out under exactly that number, or is skipped and
+    reported.
 
 ## Other rules
 - A challenge doesn't extend the deadline, and a filing that arrives on the deadline's own tick is too
@@ -40,27 +37,37 @@
 - If nobody files, the record stays open, and the report gives each honest museum's latest version.
 - An honest museum endorses any proposal that meets its conditions, whose custodian is a party, and
   whose number is above all that it has endorsed.
-- Numbers may jump. So a cheat can offer the largest, after which a museum that endorsed or declined
-  it can't propose or restate. It can still file.
+- Numbers may jump. So a cheat can offer the largest, or an honest museum can choose it. A museum that
+  endorsed or declined it then has no next number to propose or restate under. It can still file.
+- A museum may choose the highest number that it has endorsed, with the same terms, if that isn't out
+  of date. That sends the version as its own ordinary proposal, and starts its patience again. A
+  museum that has already endorsed it doesn't answer twice.
+- A museum judges a chosen number only by what it has held, endorsed and declined itself. If another
+  has already endorsed that number or a higher one, the proposal may be dropped, with no report.
 - When two ordinary honest proposals clash on a number, the museum that's listed first proposes again
   under its next number, and the other's proposal is dropped. When more clash, any but the last one
   listed may try again, and the delays decide whose terms win, so the first needn't. The report
   doesn't list a dropped proposal.
 - In a clash a restatement never tries again, and an ordinary proposal that meets one does, whoever is
-  listed first. Declining a rival doesn't stop a museum from trying again.
+  listed first. Declining a rival doesn't stop a museum from trying again. The decline goes first, so
+  the rival may restate before it gets the new try, which then costs one more number.
 - The reason for a decline, or for skipping a museum's own proposal, is the first of its conditions
-  that's broken, as written. Any other reason to skip the proposal comes before that.
+  that's broken, as written. Any other reason to skip the proposal comes before that, except the one
+  in the open question.
 - A museum declines each proposal that breaks its conditions, whatever its number and however often
   it comes, by telling every other museum. One that's refusing or knows of a dispute stays silent.
 - A decline concerns that number and those terms only. The decliner may still endorse other terms
-  under that or a lower number, but numbers its own proposals above all that it has endorsed or
-  declined.
+  under that or a lower number, and may choose that number for a proposal. But its next number is
+  above all that it has endorsed or declined.
 - A decline may be a lie, so it cancels nothing: endorsing, filing and patience go on as before. A
   dishonest museum that declines picks the version as it would to file, and keeps its endorsements.
 - A museum restates as soon as it's waiting on versions that it endorsed above the one that it holds,
   and has heard every one of them declined, before or after it endorsed them. It doesn't when it
   couldn't propose, and that isn't reported.
+- A museum goes on waiting on a version that lost a clash, since nobody declined that one.
 - A restatement is endorsed like any proposal, and identical ones count as endorsements of each other.
+- A museum endorses a restatement even of a version older than the one that it holds. So a cheat that
+  falsely declines a version can get it undone under a higher number. Rule 6 is about numbers.
 - An honest museum stops endorsing once it has filed or heard of a dispute. A version that it had
   already endorsed can still be completed, and it then presents that one too.
 - A museum's patience runs from its most recent endorsement, which may be a restatement.
