@@ -51,6 +51,7 @@ a name before you use it. Time is in ticks, and no line may give more than a bil
 | `goes offline`, `comes online` | museum or deputy | Its messages wait until it's back. |
 | `proposes CUSTODIAN FROM UNTIL` | any museum | Asks everyone to endorse these terms under the next number. |
 | `files` | any museum | Files its latest fully endorsed version. |
+| `proposes version N CUSTODIAN FROM UNTIL` | honest | Proposes under this number, unless it's out of date. |
 | `refuses` | honest | Endorses nothing from now on. |
 | `files version N` | dishonest | Files an old or half-endorsed version. |
 | `forges version N CUSTODIAN FROM UNTIL` | dishonest | Files these terms with another version's endorsements. |

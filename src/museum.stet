@@ -9,7 +9,7 @@ import ./waitlist { Waitlist }
 import ./watcher { Watcher, files, notice_in }
 
 // What a museum's staff can tell it to do.
-pub type Decision = propose(Terms) | file | refuse
+pub type Decision = propose(Terms) | propose_version(Version) | file | refuse
 
 pub table CantPropose | reason: Str {
   in_dispute          | "the record has gone to the referee"
@@ -20,6 +20,9 @@ pub table CantPropose | reason: Str {
 
 // A museum's own proposal breaks this condition of its own.
 pub data Breach { condition: Condition }
+
+// A museum can no longer propose under the number that it chose.
+pub data OutOfDate { number: Number }
 
 pub unique type Museum {
   pub readonly roster: Roster,
@@ -72,6 +75,7 @@ pub fn Museum.decide(edit self, now: Tick, decision: Decision) -> List<Letter> {
 
   match decision {
     :propose(terms) => @propose(now, terms) + @restate(now)
+    :propose_version(version) => @propose_version(now, version) + @restate(now)
     :file => @watcher.file()
     :refuse => {
       @is_refusing = true
@@ -142,6 +146,18 @@ fn Museum.propose(edit self, now: Tick, terms: Terms) -> List<Letter> {
   claim @watcher.keeps_track(old @watcher, none, if succeeds { result } else { [] })
 
   own = @endorse_next(now, terms)
+  @put_forward(own)
+}
+
+fn Museum.propose_version(edit self, now: Tick, version: Version) -> List<Letter> {
+  claim if @watcher.latest != old @watcher.latest { succeeds and @briefs_deputies(result) }
+  claim @watcher.keeps_track(old @watcher, none, if succeeds { result } else { [] })
+
+  own = @endorse_chosen(now, version)
+  @put_forward(own)
+}
+
+fn Museum.put_forward(edit self, own: Endorsement) -> List<Letter> {
   @proposed = own.version
   @to_others(:proposal(own)) + @tally(own)
 }
@@ -190,6 +206,19 @@ fn Museum.endorse_next(edit self, now: Tick, terms: Terms) -> Endorsement {
   if first_broken(@signer.conditions, terms) is some(condition) { fail Breach { condition } }
   @endorse(now, Version { number: next, terms })
     else panic("the number is free, and the conditions are met")
+}
+
+fn Museum.endorse_chosen(edit self, now: Tick, version: Version) -> Endorsement {
+  Version { number, terms } = version
+  if @objection(terms) is some(objection) { fail objection }
+  if number <= @watcher.number() or number < max(@signer.highest, @highest_declined) {
+    fail OutOfDate { number }
+  }
+
+  if first_broken(@signer.conditions, terms) is some(condition) { fail Breach { condition } }
+
+  // The signer refuses a number that it has already used.
+  @endorse(now, version) else fail OutOfDate { number }
 }
 
 fn Museum.endorse(edit self, now: Tick, version: Version) -> Endorsement? {

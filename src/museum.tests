@@ -265,3 +265,48 @@ test "an ordinary proposal tries again against anyone's restatement, unless they
     == to_both(:proposal(endorsement(1, version(3, custodian: 1))))
   expect museum.receive(0, :museum(rival), restatement(rival, version(3, custodian: 1))).is_empty()
 }
+
+fn Museum.chooses(edit self, chosen: Version, at: Tick = 0) -> List<Letter> {
+  @decide(at, :propose_version(chosen))
+}
+
+test "a chosen number may be one that was declined, but no lower" {
+  var museum = new_museum(conditions: [:bars(2)])
+  expect museum.chooses(version(1)) fails OutOfDate { number: 1 }
+  _ = museum.gets_proposal(0, version(7, custodian: 2))
+  expect museum.chooses(version(6, custodian: each(0, 2))) fails OutOfDate { number: 6 }
+  expect museum.chooses(version(7, custodian: 2)) fails Breach { condition: :bars(2) }
+  expect museum.alarm() is none
+  expect museum.chooses(version(7), at: 3) == to_both(:proposal(endorsement(1, version(7))))
+  expect museum.alarm() == 13
+}
+
+test "a number that was endorsed can't be chosen for other terms" {
+  var museum = new_museum(conditions: [:bars(2)])
+  _ = if each(true, false) {
+    museum.chooses(version(5))
+  } else {
+    museum.gets_proposal(0, version(5))
+  }
+
+  expect museum.chooses(version(5, custodian: 1), at: 3) fails OutOfDate { number: 5 }
+  expect museum.chooses(version(5, custodian: 2), at: 3) fails Breach { condition: :bars(2) }
+  expect museum.alarm() == 10
+}
+
+test "a dispute and refusing are given as reasons before a number that's out of date" {
+  var museum = new_museum()
+  _ = museum.decide(0, :refuse)
+  expect museum.chooses(version(1)) fails :refusing
+  _ = museum.decide(0, :file)
+  expect museum.chooses(version(1)) fails :in_dispute
+}
+
+test "a museum that chooses the last number can't try again or restate, but still files" {
+  var museum = new_museum()
+  last = version(Int.max_value())
+  expect museum.chooses(last) == to_both(:proposal(endorsement(1, last)))
+  expect museum.gets_proposal(2, version(Int.max_value(), custodian: 2)).is_empty()
+  expect museum.gets_decline(last).is_empty()
+  expect museum.wake(10) == [filing_of(version(1), [0, 1, 2])]
+}

@@ -163,6 +163,8 @@ fn Draft.action(self, actor: Node, words: [Text]) -> Action {
 fn Draft.decision(self, words: [Text]) -> Decision {
   match words {
     ["proposes", custodian, from, until] => :propose(@terms(custodian, from, until))
+    ["proposes", "version", number, custodian, from, until] =>
+      :propose_version(@version(number, custodian, from, until))
     ["files"] => :file
     ["refuses"] => :refuse
     else => fail @mistake("'{words.join(" ")}' isn't something that an honest museum does")

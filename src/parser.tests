@@ -115,3 +115,16 @@ test "a scenario needs an artwork, two museums and a record" {
     message: "a scenario needs a record line",
   }
 }
+
+test "a custodian named 'version' isn't taken for a chosen number" {
+  rest = """
+    museum version
+    at 0 Oslo proposes version 2027-03-01 2027-03-31
+    at 0 Oslo proposes version 9223372036854775807 version 2027-03-01 2027-03-31
+    """
+
+  expect parse(opening + rest).script.map(cue => cue.action) == [
+    :decide(:propose(terms(2))),
+    :decide(:propose_version(Version { number: Int.max_value(), terms: terms(2) })),
+  ]
+}

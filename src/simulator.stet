@@ -1,7 +1,7 @@
 // Runs a scenario. It hands out the seals, and then carries each event to the node that it's for.
 import ./cheat { Cheat }
 import ./endorsements { Certificate, Seal }
-import ./museum { Breach, CantPropose, Museum }
+import ./museum { Breach, CantPropose, Museum, OutOfDate }
 import ./network { Event, Network }
 import ./protocol { Decline, Letter, Node, Tick }
 import ./record { Number, Party, Version }
@@ -189,6 +189,7 @@ fn Simulation.perform(edit self, scenario: Scenario, cue: Cue) -> List<Letter> {
       return @museums[party].decide(cue.at, decision) catch objection {
         match objection {
           CantPropose(obstacle) => @skip(cue, obstacle.reason)
+          OutOfDate(chosen) => @skip(cue, "version {chosen.number} is out of date")
           Breach(breach) => @skip(cue, scenario.reason_for(breach.condition))
         }
 
