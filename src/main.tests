@@ -778,3 +778,26 @@ test "only an honest museum can choose a number, and only from 1 up" with scenar
       )
   })
 }
+
+test "a museum can propose a version that it has already endorsed" with scenarios {
+  with_tool(() => {
+    input = """
+      artwork "The Blue Heron"
+      museum Oslo
+      museum Lima
+      museum Cairo dishonest
+      record Oslo 2027-03-01 2027-06-28
+      delay 2 2
+      at 0 Cairo offers version 5 Lima 2027-07-01 2027-09-30 to Oslo
+      at 10 Oslo proposes version 5 Lima 2027-07-01 2027-09-30
+      """
+
+    expect run_command("run -", input) == printed("""
+      Loan of The Blue Heron, shared by Oslo, Lima, Cairo (dishonest)
+
+      No dispute was opened, so the record is still open.
+      Oslo holds version 5 (Lima, 2027-07-01 to 2027-09-30)
+      Lima holds version 5 (Lima, 2027-07-01 to 2027-09-30)
+      """)
+  })
+}

@@ -217,7 +217,12 @@ fn Museum.endorse_chosen(edit self, now: Tick, version: Version) -> Endorsement 
 
   if first_broken(@signer.conditions, terms) is some(condition) { fail Breach { condition } }
 
-  // The signer refuses a number that it has already used.
+  if @signer.last is some(own) and own.version == version {
+    @endorsed_at = now
+    return own
+  }
+
+  // The signer refuses a number that it has already used for other terms.
   @endorse(now, version) else fail OutOfDate { number }
 }
 

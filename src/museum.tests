@@ -310,3 +310,19 @@ test "a museum that chooses the last number can't try again or restate, but stil
   expect museum.gets_decline(last).is_empty()
   expect museum.wake(10) == [filing_of(version(1), [0, 1, 2])]
 }
+
+test "a version that's proposed again is waited for afresh, and tried again in a clash" {
+  var museum = new_museum()
+  _ = museum.gets_proposal(0, version(5))
+  expect museum.chooses(version(5), at: 4) == to_both(:proposal(endorsement(1, version(5))))
+  expect museum.gets_proposal(0, version(5), at: 6).is_empty() and museum.alarm() == 14
+  expect museum.gets_proposal(2, version(5, custodian: 2))
+    == to_both(:proposal(endorsement(1, version(6))))
+}
+
+test "a version can't be proposed again once it's held, or a higher one is endorsed or declined" {
+  var museum = new_museum(conditions: [:bars(2)])
+  _ = museum.gets_proposal(0, version(5))
+  _ = museum.gets_proposal(2, each(version(5), version(6), version(6, custodian: 2)))
+  expect museum.chooses(version(5)) fails OutOfDate { number: 5 }
+}

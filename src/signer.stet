@@ -6,7 +6,8 @@ import ./record { Party, Version }
 pub unique type Signer {
   seal: Seal,
   pub readonly conditions: List<Condition>,
-  pub readonly highest: Int = 0,  // The highest number endorsed so far, or 0 at first.
+  pub readonly highest: Int = 0,           // The highest number endorsed so far, or 0 at first.
+  pub readonly last: Endorsement? = none,  // Kept so that it can be sent again as a proposal.
   pub readonly history: ProofOnly<List<Version>> = proof_only([]),
 }
   // It never endorses two different versions with one number.
@@ -47,9 +48,11 @@ pub fn Signer.endorse(edit self, version: Version) -> Endorsement? {
     return none
   }
 
+  own = @seal.endorse(version)
   @highest = version.number
+  @last = own
   @history = proof_only(@history + [version])
-  @seal.endorse(version)
+  own
 }
 
 // Whether every endorsement in this signer's name is one that it really made.
