@@ -402,6 +402,22 @@ test "every rule holds in 4,000 scenarios with conditions, which reach each hard
     for turn in audit(haggle(seed), seed, edit reached) { turns.increment(turn) }
   }
 
+  expect Turn.all.filter(turn => not turn.is_a_choice() and (turns.get(turn) else 0) < 20) == []
+}
+
+test "every rule holds in a scenario with chosen numbers" (story: Int, delays: Int) {
+  var reached = Reached()
+  _ = audit(haggle(story, most_museums: 8, chooses_numbers: true), delays, edit reached)
+}
+
+test "every rule holds in 4,000 scenarios with chosen numbers, which reach each hard turn often" {
+  set_time_limit(120s)
+  var reached = Reached(), turns = Map<Turn, Int>()
+  for seed in 0..4000 {
+    text = haggle(seed, chooses_numbers: true)
+    for turn in audit(text, seed, edit reached) { turns.increment(turn) }
+  }
+
   expect Turn.all.filter(turn => (turns.get(turn) else 0) < 20) == []
 }
 
@@ -426,17 +442,22 @@ test "honest museums whose proposals cross all end on one new version, with no r
 }
 
 // Nobody runs out of patience here, so a dispute can't be what stops them.
-test "honest museums stop by themselves, however declines, restatements and clashes meet" (
-  proposals: Proposals,
-  bars: List<(City, City)>,
-  seed: Int,
-) {
+fn patient_loan(bars: [(City, City)]) -> Text {
   var text = City.all.map(city => "museum {city.name}\n").join("")
   text.add("artwork Heron\nrecord oslo 2027-03-01 2027-03-31\ndelay 1 5\npatience 1000000000\n")
   for (by, barred) in bars {
     if barred != :oslo { text.add("condition {by.name} bars {barred.name}\n") }
   }
 
+  text
+}
+
+test "honest museums stop by themselves, however declines, restatements and clashes meet" (
+  proposals: Proposals,
+  bars: List<(City, City)>,
+  seed: Int,
+) {
+  var text = patient_loan(bars)
   for it in proposals {
     text.add("at {it.at} {it.by.name} proposes {it.custodian.name} 2027-04-01 2027-04-30\n")
   }
@@ -447,4 +468,25 @@ test "honest museums stop by themselves, however declines, restatements and clas
 
   // A lone proposal never ends the loan.
   if proposals.size == 1 { expect run.final is none }
+}
+
+type SmallNumber = Int where 1 <= it <= 8
+
+test "honest museums that choose their numbers stop by themselves too" (
+  proposals: List<(Proposal, SmallNumber?)>,
+  bars: List<(City, City)>,
+  seed: Int,
+) {
+  var text = patient_loan(bars)
+  for (it, number) in proposals {
+    chosen = number.map(n => "version {n}") else ""
+    text.add(
+      "at {it.at} {it.by.name} proposes {chosen} {it.custodian.name} 2027-04-01 2027-04-30\n"
+    )
+  }
+
+  run = play(text, seed)
+  _ = check_haggling(run.scenario, run.steps, run.report)
+  expect run.holdings.all((_, held) => held == run.holdings[0])
+  for party in run.honest_museums() { expect not has_rivals(run.endorsed_by(party)) }
 }

@@ -1,9 +1,9 @@
-// The audit's checks of conditions, declines, restatements and clashes. They replay each honest
-// museum's mail through a slow, plain model, which calls none of the nodes' code.
+// The audit's checks of numbering, conditions, declines, restatements and clashes. They replay each
+// honest museum's mail through a slow, plain model, which calls none of the nodes' code.
 import ./conditions { Condition }
 import ./protocol { Decline, Message }
 import ./record { Party, Terms, Version }
-import ./scenario { Scenario }
+import ./scenario { Cue, Scenario }
 import ./simulator { Step }
 
 // The turns that a set of runs has to reach, or it would show little.
@@ -14,6 +14,14 @@ pub type Turn =
   | restated_with_no_decline_in_the_mail
   | restated_twice_at_once
   | agreed_to_restate_a_change
+  | chose_a_declined_number
+  | chose_an_endorsed_version
+  | chose_an_endorsed_number_for_other_terms
+  | chose_a_held_version
+  | chose_below_a_decline
+
+// Only a scenario with chosen numbers can reach these.
+pub fn Turn.is_a_choice(self) -> Bool { @name.starts_with("chose_") }
 
 // What a museum tells the others, less the endorsement that goes with it.
 type Word = proposes(Version) | endorses(Version) | restates(Version, of: Int) | declines(Decline)
@@ -37,6 +45,15 @@ fn breaks(terms: Terms, condition: Condition) -> Bool {
   }
 }
 
+fn wording(scenario: Scenario, broken: Condition?) -> Text {
+  match broken {
+    some(:within(from, until)) => "outside {from} to {until}"
+    some(:days(most)) => "over its {most}-day limit"
+    some(:bars(party)) => "it bars {scenario.museums[party].name}"
+    none => "no reason given"
+  }
+}
+
 type Model {
   party: Party,
   museums: Size,
@@ -47,8 +64,12 @@ type Model {
   declined: List<Version> = [],
   heard_declined: List<Version> = [],
   said: List<Word> = [],
-  is_silent: Bool = false,
+  skips: List<(Cue, Text?)> = [],  // Each line that chose a number, and any reason to skip it.
+  is_refusing: Bool = false,
+  knows_of_dispute: Bool = false,
 }
+
+fn Model.is_silent(self) -> Bool { @is_refusing or @knows_of_dispute }
 
 fn Model.broken_by(self, terms: Terms) -> Condition? {
   @conditions.first_where(condition => breaks(terms, condition))
@@ -71,9 +92,35 @@ fn Model.next(self, terms: Terms) -> Version {
 }
 
 fn Model.propose(edit self, terms: Terms) {
-  if @is_silent or @broken_by(terms) is not none { return }
+  if @is_silent() or @broken_by(terms) is not none { return }
   version = @next(terms)
   @endorse(version, :proposes(version))
+}
+
+// Returns the reason, if it doesn't propose this version.
+fn Model.choose(edit self, scenario: Scenario, version: Version, edit turns: Set<Turn>) -> Text? {
+  if @knows_of_dispute { return "the record has gone to the referee" }
+  if @is_refusing { return "it has stopped endorsing" }
+
+  number = version.number
+  out_of_date = "version {number} is out of date"
+  if version == @held { turns.add(:chose_a_held_version) }
+  if number <= @held.number or @endorsed.any(it => it.number > number) { return out_of_date }
+  if @declined.any(it => it.number > number) {
+    turns.add(:chose_below_a_decline)
+    return out_of_date
+  }
+
+  if @broken_by(version.terms) is some(broken) { return wording(scenario, broken) }
+  if @endorsed.any(it => it.number == number and it != version) {
+    turns.add(:chose_an_endorsed_number_for_other_terms)
+    return out_of_date
+  }
+
+  if @endorsed.has(version) { turns.add(:chose_an_endorsed_version) }
+  if @declined.any(it => it.number == number) { turns.add(:chose_a_declined_number) }
+  @endorse(version, :proposes(version))
+  none
 }
 
 fn Model.consider(
@@ -85,7 +132,7 @@ fn Model.consider(
 ) {
   @count(from, version)
   broken = @broken_by(version.terms)
-  if @is_silent {
+  if @is_silent() {
     if broken is not none { turns.add(:kept_silent) }
     return
   }
@@ -108,24 +155,33 @@ fn Model.consider(
 
 fn Model.must_restate(self) -> Bool {
   awaited = @endorsed.filter(it => it.number > @held.number)
-  not @is_silent and not awaited.is_empty() and awaited.all(it => @heard_declined.has(it))
+  not @is_silent() and not awaited.is_empty() and awaited.all(it => @heard_declined.has(it))
 }
 
-fn Model.follow(edit self, step: Step, is_online: Bool, edit turns: Set<Turn>) {
+fn Model.follow(edit self, scenario: Scenario, step: Step, is_online: Bool, edit turns: Set<Turn>) {
   match step.event.cause {
+    :cue(cue) if cue.action is :decide(:propose_version(version)) => {
+      reason: Text? = if is_online {
+        @choose(scenario, version, edit turns)
+      } else {
+        "it's offline"
+      }
+
+      @skips.push((cue, reason))
+    }
     :cue(cue) if is_online => {
       if cue.action is :decide(:propose(terms)) { @propose(terms) }
-      if cue.action is :decide(:refuse) { @is_silent = true }
+      if cue.action is :decide(:refuse) { @is_refusing = true }
     }
     :delivery(_, :proposal(it)) => @consider(it.party, it.version, false, edit turns)
     :delivery(_, :restatement(it, _)) => @consider(it.party, it.version, true, edit turns)
     :delivery(_, :endorsement(it)) => @count(it.party, it.version)
     :delivery(_, :decline(it)) => @heard_declined.push(it.version)
-    :delivery(:referee, _) => @is_silent = true
+    :delivery(:referee, _) => @knows_of_dispute = true
     else => {}
   }
 
-  if step.sent.any(letter => letter.to is :referee) { @is_silent = true }
+  if step.sent.any(letter => letter.to is :referee) { @knows_of_dispute = true }
   while @must_restate() {
     version = @next(@held.terms)
     @endorse(version, :restates(version, @held.number))
@@ -160,7 +216,7 @@ fn replay(scenario: Scenario, steps: [Step], party: Party, edit turns: Set<Turn>
     }
 
     before = model.said.size
-    model.follow(step, is_online, edit turns)
+    model.follow(scenario, step, is_online, edit turns)
     for other in 0..model.museums {
       if other != party { expect words_to(step, other) == model.said[before..] }
     }
@@ -187,13 +243,7 @@ fn report_line(scenario: Scenario, name: Str, tick: Int, word: Word) -> Text? {
   }
 
   :declines(decline) = word else return none
-  reason: Text = match decline.broken {
-    some(:within(from, until)) => "outside {from} to {until}"
-    some(:days(most)) => "over its {most}-day limit"
-    some(:bars(party)) => "it bars {scenario.museums[party].name}"
-    none => "no reason given"
-  }
-
+  reason = wording(scenario, decline.broken)
   terms = decline.version.terms
   custody = "{scenario.museums[terms.custodian].name}, {terms.from} to {terms.until}"
   "{name} declined version {decline.version.number} ({custody}) at tick {tick}: {reason}.\n"
@@ -213,6 +263,15 @@ fn check_printed_remarks(scenario: Scenario, steps: [Step], report: Str) {
   expect printed.map(it => "{it}\n") == [section].filter(it => not it.is_empty())
 }
 
+// A line that chose a number is reported just if it was skipped, once and with the right reason.
+fn check_printed_skips(name: Str, model: Model, report: Str) {
+  for (cue, reason) in model.skips {
+    opening = "{name} couldn't carry out line {cue.line} at tick {cue.at}: "
+    printed = report.lines().filter_map(line => line.strip_prefix(opening))
+    expect printed.join("\n") == if reason is some(it) { "{it}." } else { "" }
+  }
+}
+
 pub fn check_haggling(scenario: Scenario, steps: [Step], report: Str) -> Set<Turn> {
   var turns = Set<Turn>(), models = List<Model>()
   for party, museum in scenario.museums {
@@ -222,6 +281,10 @@ pub fn check_haggling(scenario: Scenario, steps: [Step], report: Str) -> Set<Tur
   // The audit checks that every honest museum endorsed the final record, so this covers that too.
   for model in models {
     expect model.endorsed.all(it => model.broken_by(it.terms) is none)
+  }
+
+  for model in models {
+    check_printed_skips(scenario.museums[model.party].name, model, report)
   }
 
   if models.size == scenario.museums.size { check_nothing_undone(models, edit turns) }

@@ -27,7 +27,7 @@ pub fn ordeal(seed: Int, fewest_museums: Size = 2, most_museums: Size = 4) -> Te
 }
 
 // An ordeal with conditions, false declines and bursts of proposals. In half, everyone is honest.
-pub fn haggle(seed: Int, most_museums: Size = 4) -> Text {
+pub fn haggle(seed: Int, most_museums: Size = 4, chooses_numbers: Bool = false) -> Text {
   var it = Ordeal { rng: random.new(seed), lines: ["artwork Heron"] }
   museums = it.rng.between(2, most_museums)
   cheat_chance = if it.rng.chance(0.5) { 0.0 } else { 0.4 }
@@ -36,6 +36,7 @@ pub fn haggle(seed: Int, most_museums: Size = 4) -> Text {
   it.write_conditions()
   it.write_moves()
   it.write_bursts()
+  if chooses_numbers { it.write_choices() }
   it.write_outages()
   it.write_last_filing()
   it.lines.join("\n")
@@ -67,6 +68,18 @@ fn Ordeal.write_bursts(edit self) {
       @write(0, name, "offers version {number} M0 2027-03-01 2027-03-29 to {name}")
       @write(0, name, "declines version {number}")
     }
+  }
+}
+
+// The numbers climb about as fast as the loan's own, and terms recur, so that they often meet.
+fn Ordeal.write_choices(edit self) {
+  favorite = @terms()
+  for _ in 0..@rng.between(1, 12) {
+    name = @rng.choice(@museums.filter(name => not @cheats.has(name))) else return
+    at = @rng.below(30)
+    number = at / 3 + @rng.between(1, 5)
+    terms = if @rng.chance(0.5) { favorite } else { @terms() }
+    @write(at, name, "proposes version {number} {terms}")
   }
 }
 
