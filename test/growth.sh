@@ -56,8 +56,16 @@ repeat 0 0 'Cairo offers version 2 TERMS to Oslo Lima' > rivals
   echo 'at 2000000 Lima files'
 } > declining
 
+# Oslo chooses each number twice, and then again when all of them are out of date.
+{
+  repeat 10 10 'Oslo proposes version NUMBER TERMS'
+  repeat 11 10 'Oslo proposes version NUMBER TERMS'
+  repeat 1500000 0 'Oslo proposes version NUMBER TERMS'
+  echo 'at 2000000 Lima files'
+} > choosing
+
 for pile in agreed waiting rivals; do
-  for actions in cooperating cheating declining; do
+  for actions in cooperating cheating declining choosing; do
     cat opening $pile $actions | timeout 40 "$PROGRAM" run - > out ||
       { echo "$actions over $pile versions failed or took too long"; exit 1; }
     grep -q '^Final record: ' out

@@ -55,6 +55,10 @@ grep -qxF 'Final record: version 100001 (M2, 2027-04-01 to 2027-04-30)' out
 [ "$(grep -c ' restated ' out)" = 1 ]
 grep -qxF 'M2 holds version 100002 (M1, 2027-03-01 to 2027-03-31)' out
 
+# 1,000 museums agree on the largest number, and defend it.
+scenario 1000 1 | sed 's/proposes/& version 9223372036854775807/' | "$PROGRAM" run - > out
+grep -qxF 'Final record: version 9223372036854775807 (M2, 2027-04-01 to 2027-04-30)' out
+
 # The longest times that a scenario can name add up without overflow.
 {
   scenario 3 0 | sed '$d'
