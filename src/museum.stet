@@ -66,12 +66,46 @@ pub spec fn Museum.briefs_deputies(self, letters: [Letter]) -> Bool {
   }
 }
 
+// Whether nothing stands in the way of proposing this version under its own number.
+pub spec fn Museum.may_choose(self, chosen: Version) -> Bool {
+  @watcher.to_beat is none
+    and not @watcher.is_closed
+    and not @is_refusing
+    and chosen.terms.custodian < @roster.museums
+    and meets_all(chosen.terms, @signer.conditions)
+    and chosen.number > @watcher.latest.version.number
+    and chosen.number >= @highest_declined
+    and every endorsed in @signer.history { endorsed.number < chosen.number or endorsed == chosen }
+}
+
+// Whether these letters propose this version to every other museum, and propose no other.
+pub spec fn Museum.proposes_just(self, chosen: Version, letters: [Letter]) -> Bool {
+  (every letter in letters {
+    if letter.message is :proposal(own) { own.version == chosen }
+  })
+    and every party in 0..@roster.museums {
+      party == @signer.party() or any letter in letters {
+        letter.to == :museum(party) and letter.message is :proposal(_)
+      }
+    }
+}
+
+spec fn has_no_proposal(letters: [Letter]) -> Bool {
+  every letter in letters { letter.message is not :proposal(_) }
+}
+
 pub fn Museum.decide(edit self, now: Tick, decision: Decision) -> List<Letter> {
   claim if @watcher.latest != old @watcher.latest { succeeds and @briefs_deputies(result) }
   claim @watcher.keeps_track(old @watcher, none, if succeeds { result } else { [] })
 
   // Nothing stops it from going to the referee.
   claim if decision is :file { succeeds and files(result, old @watcher.latest) }
+
+  // A chosen number goes out exactly as it is, or else is refused and uses nothing up.
+  claim if decision is :propose_version(chosen) {
+    succeeds == (old self).may_choose(chosen)
+      and if succeeds { @proposes_just(chosen, result) } else { identical(self, old self) }
+  }
 
   match decision {
     :propose(terms) => @propose(now, terms) + @restate(now)
@@ -152,6 +186,7 @@ fn Museum.propose(edit self, now: Tick, terms: Terms) -> List<Letter> {
 fn Museum.propose_version(edit self, now: Tick, version: Version) -> List<Letter> {
   claim if @watcher.latest != old @watcher.latest { succeeds and @briefs_deputies(result) }
   claim @watcher.keeps_track(old @watcher, none, if succeeds { result } else { [] })
+  claim if succeeds { @proposes_just(version, result) }
 
   own = @endorse_chosen(now, version)
   @put_forward(own)
@@ -167,6 +202,7 @@ fn Museum.put_forward(edit self, own: Endorsement) -> List<Letter> {
 fn Museum.restate(edit self, now: Tick) -> List<Letter> {
   claim if @watcher.latest != old @watcher.latest { @briefs_deputies(result) }
   claim @watcher.keeps_track(old @watcher, none, result)
+  claim has_no_proposal(result)
 
   // This only repeats if a cheat has declined the restatement in advance. The waitlist is asked
   // first, so that it drops what has been agreed.
@@ -194,6 +230,7 @@ fn Museum.restate_once(edit self, now: Tick) -> List<Letter> {
 
   claim if @watcher.latest != old @watcher.latest { succeeds and @briefs_deputies(result) }
   claim @watcher.keeps_track(old @watcher, none, if succeeds { result } else { [] })
+  claim if succeeds { has_no_proposal(result) }
 
   held = @latest()
   own = @endorse_next(now, held.terms)
@@ -281,6 +318,7 @@ fn Museum.wins_clash_with(self, rival: Endorsement, is_restatement: Bool) -> Ter
 fn Museum.tally(edit self, endorsement: Endorsement) -> List<Letter> {
   claim if @watcher.latest != old @watcher.latest { @briefs_deputies(result) }
   claim @watcher.keeps_track(old @watcher, none, result)
+  claim has_no_proposal(result)
 
   version = endorsement.version
   if version.number <= @watcher.number() or endorsement.party >= @roster.museums { return [] }

@@ -48,6 +48,11 @@ pub fn Roster.members(self) -> List<Node> {
 }
 
 pub fn Roster.to_other_museums(self, sender: Party, message: Message) -> List<Letter> {
+  claim every letter in result { letter.message == message }
+  claim every party in 0..@museums {
+    party == sender or result.has(Letter { to: :museum(party), message })
+  }
+
   var letters = List<Letter>()
   for party in 0..@museums {
     if party != sender { letters.push(Letter { to: :museum(party), message }) }

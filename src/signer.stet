@@ -17,6 +17,13 @@ pub unique type Signer {
 
   claim every version in @history { version.number <= @highest }
 
+  // What it keeps is its own endorsement of its highest version, so sending that adds nothing new.
+  claim if @last is some(own) {
+    own.party == @seal.party and own.version.number == @highest and @history.has(own.version)
+  } else {
+    @highest == 0
+  }
+
   // It never endorses terms that break its conditions, and those never change.
   claim every version in @history { meets_all(version.terms, @conditions) }
   claim every method { @conditions == old @conditions }
