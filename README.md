@@ -75,6 +75,21 @@ in order, before the filings:
     Lima declined version 2 (Cairo, 2027-07-01 to 2027-12-31) at tick 2: over its 120-day limit.
     Oslo restated version 1 as version 3 at tick 4.
 
+**An honest loan can still go to the referee.** A museum goes on waiting on a version that lost a
+clash, since nobody declined that one. If the only later proposal is then declined, perhaps nobody
+restates, and patience runs out though everyone is honest and online.
+
+## Choosing a number
+`proposes version N` is an ordinary proposal under N, and later numbers go on from it. If it's tried
+again after a clash, that's under the museum's next number. The line is skipped, and uses up no
+number, if N is no higher than the version that the museum holds, is lower than a number that it has
+endorsed or declined, or is one that it has endorsed with other terms:
+
+    Oslo couldn't carry out line 8 at tick 1: version 7 is out of date.
+
+Being offline, knowing of a dispute and refusing are given as the reason before that. A broken
+condition comes after it, unless N's only fault is that it was endorsed with other terms.
+
 ## How sure it is
 **Proved:**
 - The test for unanimity passes a version exactly when every museum endorsed that number and those
@@ -94,6 +109,10 @@ in order, before the filings:
   which a run is proved to give the scenario's conditions. So, given that its endorsements aren't
   forged, no valid version breaks them, and so no final record does. Reading the conditions and the
   calendar's count of days are only tested.
+- A museum that's told to propose under a chosen number sends every other museum a proposal of exactly
+  that number and those terms, or else fails and is left unchanged. It fails just when it knows of a
+  dispute, is refusing, can't endorse the terms, or the number is out of date. Keeping track of the
+  highest number that it has declined, reading the line and reporting the skip are only tested.
 - The step that declines a version only does so if it breaks one of the museum's conditions.
 - The step that restates proposes the terms that the museum holds, and is only taken when every
   version that it endorsed above that one is on its list of declines. Keeping that list true, and
@@ -119,7 +138,7 @@ seal, and only a signer or a dishonest museum can use one.
 **Checked at run time:** that version 1 is unanimous and meets every condition, and that the referee's clock never goes back.
 
 **Only tested:** the rest of the museums' behavior (what they agree to endorse, counting
-endorsements, numbering, clashes and patience), the simulator and its network, seeds, reading
+endorsements, the next number, clashes and patience), the simulator and its network, seeds, reading
 scenarios, the report and the trace.
 
 So the whole rule that nobody honest is rolled back is only tested too. An audit checks that a version
@@ -134,7 +153,8 @@ NOTES.md, every delivery, that museums give up on time, and the report's filings
 That a restatement never undoes a change among honest museums, and that every run ends, are only
 tested as well. The audit checks them, and all of the above, on 4,000 more scenarios with conditions,
 false declines and bursts of proposals. It compares all that each honest museum tells the others with
-a plain model, and checks the report's declines and restatements.
+a plain model, and checks the report's declines and restatements. Another 4,000 add chosen numbers,
+and check that each such line goes out under its number or is reported with the right reason.
 
 ## The code
 The nodes' rules use no I/O, and are in src/museum.stet, src/watcher.stet (a deputy) and
