@@ -91,57 +91,57 @@ Being offline, knowing of a dispute and refusing are given as the reason before 
 condition comes after it, unless N's only fault is that it was endorsed with other terms.
 
 ## How sure it is
-**Proved:**
-- The test for unanimity passes a version exactly when every museum endorsed that number and those
-  contents.
-- The referee's final version is a valid one that was filed before the deadline, and no valid filing
-  that came in time has a higher number. That covers every party's filings, and a deputy's once the
-  dispute is open.
-- The deadline is one period after the dispute opens, and never moves. No filing and no passing of
-  time reopens or changes a closed record.
-- A run makes one referee, with the scenario's period and its numbers of museums and deputies.
-- The reason that the referee records for each ruling is true. It sends every museum and deputy a
-  true notice of each version that comes to stand, and of the close.
-- An honest museum never endorses two different versions with one number, version 1 included. That's
-  proved of its signer, and a run is proved to give it one seal, which only the signer uses. So,
-  given that its endorsements aren't forged, two valid versions with one number are the same.
-- An honest museum never endorses terms that break its conditions. That's proved of its signer too,
-  which a run is proved to give the scenario's conditions. So, given that its endorsements aren't
-  forged, no valid version breaks them, and so no final record does. Reading the conditions and the
-  calendar's count of days are only tested.
-- A museum that's told to propose under a chosen number sends every other museum a proposal of exactly
-  that number and those terms, or else fails and is left unchanged. It fails just when it knows of a
-  dispute, is refusing, can't endorse the terms, or the number is out of date. Keeping track of the
-  highest number that it has declined, reading the line and reporting the skip are only tested.
-- The step that declines a version only does so if it breaks one of the museum's conditions.
-- The step that restates proposes the terms that the museum holds, and is only taken when every
-  version that it endorsed above that one is on its list of declines. Keeping that list true, and
-  declining and restating whenever they're due, are only tested.
-- The watcher that keeps the latest version for an honest museum or a deputy only holds a valid one,
-  and never goes back to an older one.
-- Whatever mail it gets, in any order, an honest museum sends each new version that it holds to every
-  one of its deputies.
-- An honest museum files its latest version whenever it decides to. It also does so if it's woken
-  after its patience has run out, while a version that it endorsed is newer than the one that it holds
-  and it knows of no dispute. Starting that clock and waking it on time are only tested.
-- From when it hears of a dispute until it hears of the close, an honest museum has always sent the
-  referee a valid version as new as the one that it holds, or been told that one as new stands. The
-  same goes for a deputy, and every valid version that it has been briefed on.
+**Proved of the referee:**
+- A version is valid exactly when every museum endorsed that number and those contents.
+- The final version is a valid one that was filed before the deadline, and no valid filing that came
+  in time has a higher number. A deputy's filing only counts once the dispute is open.
+- The deadline is one period after the dispute opens, and never moves. A closed record never reopens
+  or changes.
+- The reason for each ruling is true.
+- Every museum and deputy is sent a true notice of each version that comes to stand, and of the close.
+- A run has one referee, with the scenario's period and its numbers of museums and deputies.
 
-Apart from making the seals and the referee, each proof stops at the edge of one node: it says what
-the node sends, and not that the simulator carries it or that it arrives in time. The referee's stop
-at its docket, and don't cover the printed report.
+**Proved of an honest museum:**
+- It never endorses two different versions with one number, version 1 included. So two valid versions
+  with one number are the same.
+- It never endorses terms that break its conditions, so no final record breaks them. The calendar's
+  count of days is only tested.
+- When it's told to propose under a chosen number, it sends every other museum exactly that number and
+  those terms, or else skips the proposal and changes nothing. It skips it just when it knows of a
+  dispute, is refusing, can't endorse the terms, or the number is out of date. Remembering that it's
+  refusing, and which numbers it has declined, are only tested. A proposal that's sent may still be
+  dropped, or tried again under another number.
+- It only declines a version that breaks one of its conditions. It only restates the terms that it
+  holds, and only when it has noted a decline of every newer version that it endorsed. This is proved
+  of the code that declines and restates. It's only tested that no other code does, that both happen
+  whenever they're due, and that declines are noted correctly.
+- It sends each new version that it holds to every one of its deputies.
+- It files its latest version when it's told to. It also files when its patience runs out, if it has
+  endorsed a newer version than it holds and knows of no dispute.
 
-**Enforced by the compiler:** only a seal can make an endorsement, only the simulator can issue a
-seal, and only a signer or a dishonest museum can use one.
+**Proved of both an honest museum and a deputy:**
+- The version that it holds is valid, and the code that keeps it never goes back to an older one.
+- From when it hears of a dispute until it hears of the close, it defends the version that it holds.
+  That is, it has filed one at least as new, or has been told that one at least as new stands. A
+  deputy does this for every valid version that it has received.
 
-**Checked at run time:** that version 1 is unanimous and meets every condition, and that the referee's clock never goes back.
+**What the proofs leave out.** They say what each node does with the mail and the orders that it gets
+while it's online, and little about the simulator around it. These are only tested:
+- Reading the scenario, and telling each museum its partners, its deputies and its patience.
+- Time: keeping the referee's clock, starting a museum's patience, and waking both on time.
+- The network: delivering what's sent, delays, seeds and going offline.
+- Which proposals a museum agrees to, counting endorsements, the next number and clashes. No proof says
+  that a proposal is ever agreed.
+- All that's printed, including the final record, skipped lines and the trace.
 
-**Only tested:** the rest of the museums' behavior (what they agree to endorse, counting
-endorsements, the next number, clashes and patience), the simulator and its network, seeds, reading
-scenarios, the report and the trace.
+**Enforced by the compiler:** endorsements can't be forged, which the proofs rely on. Making one takes
+that museum's *seal*. Only the simulator can issue a seal, and only a museum's endorsing code can use
+one. A run is proved never to issue a museum's seal twice, or to give an honest museum's to a cheat.
 
-So the whole rule that nobody honest is rolled back is only tested too. An audit checks that a version
+**Checked at run time:** that version 1 is unanimous and meets every condition, and that the referee's
+clock never goes back.
+
+**The whole rule that nobody honest is rolled back is only tested.** An audit checks that a version
 that an honest museum holds is final or superseded, provided that the museum or any one of its
 deputies is online for a tick at which the version and the referee's notice must have reached it, and
 from which its challenge must arrive before the deadline. Only the longest delays of that node's own
