@@ -356,7 +356,7 @@ fn audit(text: Str, delays: Int, edit reached: Reached) -> Set<Turn> {
     run.check_no_rollback(party, final, edit reached)
   }
 
-  check_haggling(run.scenario, run.steps, run.report)
+  check_haggling(run.scenario, run.steps, run.final, run.report)
 }
 
 test "every rule holds in a random scenario" (story: Int, delays: Int) {
@@ -421,6 +421,23 @@ test "every rule holds in 4,000 scenarios with chosen numbers, which reach each 
   expect Turn.all.filter(turn => (turns.get(turn) else 0) < 20) == []
 }
 
+test "every rule holds in 1,000 scenarios that often close on a version that nobody honest held" {
+  set_time_limit(120s)
+  var reached = Reached(), unheld = 0
+  for seed in 0..1000 {
+    var text = haggle(seed, chooses_numbers: true)
+    text.add("\nmuseum Hoarder dishonest\nat {seed % 10} Hoarder withholds\n")
+    for at in 10..60 by 5 { text.add("at {at} Hoarder files\n") }
+    _ = audit(text, seed, edit reached)
+    run = play(text, seed)
+    if run.final is some(final) and run.holdings.all((_, held) => held.number < final.number) {
+      unheld += 1
+    }
+  }
+
+  expect unheld >= 100
+}
+
 type EarlyTick = Int where 0 <= it <= 12
 type City = oslo | lima | cairo | kyoto
 data Proposal { at: EarlyTick, by: City, custodian: City }
@@ -463,7 +480,7 @@ test "honest museums stop by themselves, however declines, restatements and clas
   }
 
   run = play(text, seed)
-  _ = check_haggling(run.scenario, run.steps, run.report)
+  _ = check_haggling(run.scenario, run.steps, run.final, run.report)
   expect run.holdings.all((_, held) => held == run.holdings[0])
 
   // A lone proposal never ends the loan.
@@ -486,7 +503,31 @@ test "honest museums that choose their numbers stop by themselves too" (
   }
 
   run = play(text, seed)
-  _ = check_haggling(run.scenario, run.steps, run.report)
+  _ = check_haggling(run.scenario, run.steps, run.final, run.report)
   expect run.holdings.all((_, held) => held == run.holdings[0])
   for party in run.honest_museums() { expect not has_rivals(run.endorsed_by(party)) }
+}
+
+// This asks nothing about tries or numbers. Each amendment has dates of its own, so a registrar can
+// look for those.
+test "a registrar is never left in the dark about an amendment, or misled" (
+  proposals: Proposals,
+  bars: List<(City, City)>,
+  seed: Int,
+) {
+  var text = patient_loan(bars)
+  for index, it in proposals {
+    text.add("at {it.at} {it.by.name} proposes {it.custodian.name} 2027-04-01 2027-04-1{index}\n")
+  }
+
+  run = play(text, seed)
+  held = run.honest_museums().flat_map(party => run.agreements(party))
+  for cue in run.scenario.script {
+    :decide(:propose(terms)) = cue.action else continue
+    if run.report.contains(" couldn't carry out line {cue.line} ") { continue }
+    dates = "{terms.from} to {terms.until})"
+    is_written_off =
+      run.report.contains("{dates} never went through.") or run.report.contains("{dates} at tick ")
+    expect is_written_off != held.any(((_, version)) => version.terms == terms)
+  }
 }

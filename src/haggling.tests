@@ -1,5 +1,6 @@
-// The audit's checks of numbering, conditions, declines, restatements and clashes. They replay each
-// honest museum's mail through a slow, plain model, which calls none of the nodes' code.
+// The audit's checks of numbering, conditions, declines, restatements, clashes and what became of
+// each proposal. They replay each honest museum's mail through a slow, plain model, which calls
+// none of the nodes' code.
 import ./conditions { Condition }
 import ./protocol { Decline, Message }
 import ./record { Party, Terms, Version }
@@ -14,6 +15,11 @@ pub type Turn =
   | restated_with_no_decline_in_the_mail
   | restated_twice_at_once
   | agreed_to_restate_a_change
+  | lost_a_proposal
+  | renumbered_a_proposal
+  | had_a_later_try_declined
+  | had_a_declined_proposal_go_through
+  | chose_its_last_proposal
   | chose_a_declined_number
   | chose_an_endorsed_version
   | chose_an_endorsed_number_for_other_terms
@@ -54,11 +60,15 @@ fn wording(scenario: Scenario, broken: Condition?) -> Text {
   }
 }
 
+data Proposal { cue: Cue, tries: List<Version> }
+
 type Model {
   party: Party,
   museums: Size,
   conditions: List<Condition>,
   held: Version,
+  ever_held: List<Version> = [],
+  proposals: List<Proposal> = [],
   endorsed: List<Version>,
   endorsers: Map<Version, Set<Party>> = Map(),
   declined: List<Version> = [],
@@ -77,7 +87,10 @@ fn Model.broken_by(self, terms: Terms) -> Condition? {
 
 fn Model.count(edit self, party: Party, version: Version) {
   @endorsers.get_or_insert(version, Set()).add(party)
-  if @endorsers[version].size == @museums and version.number > @held.number { @held = version }
+  if @endorsers[version].size == @museums and version.number > @held.number {
+    @held = version
+    @ever_held.push(version)
+  }
 }
 
 fn Model.endorse(edit self, version: Version, word: Word) {
@@ -91,10 +104,12 @@ fn Model.next(self, terms: Terms) -> Version {
   Version { number: highest + 1, terms }
 }
 
-fn Model.propose(edit self, terms: Terms) {
-  if @is_silent() or @broken_by(terms) is not none { return }
+// Returns the version, if it sends one.
+fn Model.propose(edit self, terms: Terms) -> Version? {
+  if @is_silent() or @broken_by(terms) is not none { return none }
   version = @next(terms)
   @endorse(version, :proposes(version))
+  version
 }
 
 // Returns the reason, if it doesn't propose this version.
@@ -145,7 +160,12 @@ fn Model.consider(
   last = @endorsed[@endorsed.size - 1]
   is_clash = last.number == version.number and last != version and last != @held
   if is_clash and @said.has(:proposes(last)) and (is_restated or @party < from) {
-    @propose(last.terms)
+    if @propose(last.terms) is some(again) {
+      for edit proposal in @proposals {
+        if proposal.tries.has(last) { proposal.tries.push(again) }
+      }
+    }
+
     if broken is not none { turns.add(:declined_and_tried_again) }
     if from < @party { turns.add(:tried_again_against_earlier_restater) }
   } else if broken is none and version.number > last.number {
@@ -168,9 +188,17 @@ fn Model.follow(edit self, scenario: Scenario, step: Step, is_online: Bool, edit
       }
 
       @skips.push((cue, reason))
+      if reason is none and @proposals.any(it => it.tries.has(version)) {
+        turns.add(:chose_its_last_proposal)
+      } else if reason is none {
+        @proposals.push(Proposal { cue, tries: [version] })
+      }
     }
     :cue(cue) if is_online => {
-      if cue.action is :decide(:propose(terms)) { @propose(terms) }
+      if cue.action is :decide(:propose(terms)) and @propose(terms) is some(version) {
+        @proposals.push(Proposal { cue, tries: [version] })
+      }
+
       if cue.action is :decide(:refuse) { @is_refusing = true }
     }
     :delivery(_, :proposal(it)) => @consider(it.party, it.version, false, edit turns)
@@ -237,6 +265,11 @@ fn check_nothing_undone(models: [Model], edit turns: Set<Turn>) {
   }
 }
 
+fn naming(scenario: Scenario, version: Version) -> Text {
+  Terms { custodian, from, until } = version.terms
+  "version {version.number} ({scenario.museums[custodian].name}, {from} to {until})"
+}
+
 fn report_line(scenario: Scenario, name: Str, tick: Int, word: Word) -> Text? {
   if word is :restates(version, held) {
     return "{name} restated version {held} as version {version.number} at tick {tick}.\n"
@@ -244,9 +277,7 @@ fn report_line(scenario: Scenario, name: Str, tick: Int, word: Word) -> Text? {
 
   :declines(decline) = word else return none
   reason = wording(scenario, decline.broken)
-  terms = decline.version.terms
-  custody = "{scenario.museums[terms.custodian].name}, {terms.from} to {terms.until}"
-  "{name} declined version {decline.version.number} ({custody}) at tick {tick}: {reason}.\n"
+  "{name} declined {naming(scenario, decline.version)} at tick {tick}: {reason}.\n"
 }
 
 fn check_printed_remarks(scenario: Scenario, steps: [Step], report: Str) {
@@ -272,7 +303,48 @@ fn check_printed_skips(name: Str, model: Model, report: Str) {
   }
 }
 
-pub fn check_haggling(scenario: Scenario, steps: [Step], report: Str) -> Set<Turn> {
+// Each proposal went through under its first number, or the report says what became of it. The
+// report says nothing else about proposals.
+fn check_printed_proposals(
+  scenario: Scenario,
+  models: [Model],
+  final: Version?,
+  report: Str,
+  edit turns: Set<Turn>,
+) {
+  held = models.flat_map(model => model.ever_held)
+  var section = ""
+  for it in models.flat_map(model => model.proposals).sorted_by(it => (it.cue.at, it.cue.line)) {
+    first = it.tries[0]
+    passed = it.tries.filter(version => held.has(version) or version == final)
+    declined = it.tries.filter(version => report.contains(" declined {naming(scenario, version)} "))
+    opening = "{scenario.name_of(it.cue.actor)}'s proposal of {naming(scenario, first)}"
+    if not passed.has(first) {
+      if passed.map(version => version.number).min() is some(lowest) {
+        section.add("{opening} went through as version {lowest}.\n")
+        turns.add(:renumbered_a_proposal)
+      } else if declined.is_empty() {
+        section.add("{opening} never went through.\n")
+        turns.add(:lost_a_proposal)
+      }
+    }
+
+    if not declined.is_empty() and not declined.has(first) { turns.add(:had_a_later_try_declined) }
+    if not declined.is_empty() and not passed.is_empty() {
+      turns.add(:had_a_declined_proposal_go_through)
+    }
+  }
+
+  printed = report.split_text("\n\n").filter(it => it.contains("'s proposal of "))
+  expect printed.map(it => "{it}\n") == [section].filter(it => not it.is_empty())
+}
+
+pub fn check_haggling(
+  scenario: Scenario,
+  steps: [Step],
+  final: Version?,
+  report: Str,
+) -> Set<Turn> {
   var turns = Set<Turn>(), models = List<Model>()
   for party, museum in scenario.museums {
     if museum.is_honest { models.push(replay(scenario, steps, party, edit turns)) }
@@ -289,5 +361,6 @@ pub fn check_haggling(scenario: Scenario, steps: [Step], report: Str) -> Set<Tur
 
   if models.size == scenario.museums.size { check_nothing_undone(models, edit turns) }
   check_printed_remarks(scenario, steps, report)
+  check_printed_proposals(scenario, models, final, report, edit turns)
   turns
 }
