@@ -20,6 +20,8 @@
 9. Every run ends, however declines, restatements and clashes meet.
 10. A proposal with a chosen number first goes out under exactly that number, or is skipped and
     reported.
+11. Every proposal that an honest museum sends goes through under its first number, or the report
+    mentions it. No line about one is false.
 
 ## Other rules
 - A challenge doesn't extend the deadline, and a filing that arrives on the deadline's own tick is too
@@ -43,11 +45,15 @@
   of date. That sends the version as its own ordinary proposal, and starts its patience again. A
   museum that has already endorsed it doesn't answer twice.
 - A museum judges a chosen number only by what it has held, endorsed and declined itself. If another
-  has already endorsed that number or a higher one, the proposal may be dropped, with no report.
+  has already endorsed that number or a higher one, the proposal may be dropped.
 - When two ordinary honest proposals clash on a number, the museum that's listed first proposes again
   under its next number, and the other's proposal is dropped. When more clash, any but the last one
-  listed may try again, and the delays decide whose terms win, so the first needn't. The report
-  doesn't list a dropped proposal.
+  listed may try again, and the delays decide whose terms win, so the first needn't.
+- A museum that chooses the very version that it last proposed, as a first try or a later one, makes no
+  second proposal. Choosing one that it had only endorsed or restated does make a proposal.
+- A version that everyone endorsed hasn't gone through unless an honest museum comes to hold it or the
+  record closes on it. One that was held, however briefly, has, even if the record closes on an older
+  one.
 - In a clash a restatement never tries again, and an ordinary proposal that meets one does, whoever is
   listed first. Declining a rival doesn't stop a museum from trying again. The decline goes first, so
   the rival may restate before it gets the new try, which then costs one more number.

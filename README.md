@@ -90,6 +90,18 @@ endorsed or declined, or is one that it has endorsed with other terms:
 Being offline, knowing of a dispute and refusing are given as the reason before that. A broken
 condition comes after it, unless N's only fault is that it was endorsed with other terms.
 
+## What became of a proposal
+A version *goes through* when any honest museum comes to hold it, or the record closes on it. A
+proposal's *tries* are the version first sent and each new try after a clash. If an honest museum's
+first try doesn't go through, the report gives the lowest later one that did. If none did, it says so,
+unless it already lists one of them as declined:
+
+    Oslo's proposal of version 10 (Lima, 2027-07-01 to 2027-09-30) went through as version 12.
+    Lima's proposal of version 10 (Oslo, 2027-10-01 to 2027-12-31) never went through.
+
+These lines name the first try, and come in the order first sent, after the declines and restatements
+and before the filings. Skipped lines, restatements and a dishonest museum's proposals get none.
+
 ## How sure it is
 **Proved of the referee:**
 - A version is valid exactly when every museum endorsed that number and those contents.

@@ -14,6 +14,7 @@ pub fn report(scenario: Scenario, outcome: Outcome) -> Text {
     "Loan of {scenario.artwork}, shared by {names}\n",
     skipped_lines(scenario, outcome),
     remarks(scenario, outcome),
+    fates(scenario, outcome),
     docket(scenario, outcome.referee),
     conclusion(scenario, outcome),
   ]
@@ -48,6 +49,27 @@ fn remarks(scenario: Scenario, outcome: Outcome) -> Text {
 
 pub fn why(scenario: Scenario, decline: Decline) -> Text {
   if decline.broken is some(condition) { scenario.reason_for(condition) } else { "no reason given" }
+}
+
+// Tells of each proposal that didn't go through as first sent, unless a decline already does.
+fn fates(scenario: Scenario, outcome: Outcome) -> Text {
+  var declined = Set<Version>(), text = ""
+  for remark in outcome.remarks {
+    if remark.gist is :declined(decline) { declined.add(decline.version) }
+  }
+
+  for proposal in outcome.proposals {
+    ending = match proposal.fate(outcome.gone_through, declined) {
+      :went_through | :declined => continue
+      :renumbered(number) => "went through as version {number}"
+      :lost => "never went through"
+    }
+
+    name = scenario.name_of(:museum(proposal.by))
+    text.add("{name}'s proposal of {describe(scenario, proposal.first)} {ending}.\n")
+  }
+
+  text
 }
 
 fn docket(scenario: Scenario, referee: Referee) -> Text {

@@ -3,7 +3,8 @@ import ./cheat { Cheat }
 import ./endorsements { Certificate, Seal }
 import ./museum { Breach, CantPropose, Museum, OutOfDate }
 import ./network { Event, Network }
-import ./protocol { Decline, Letter, Node, Tick }
+import ./proposals { Proposal, Proposals }
+import ./protocol { Decline, Letter, Message, Node, Tick }
 import ./record { Number, Party, Version }
 import ./referee { Referee }
 import ./scenario { Cue, Scenario }
@@ -29,6 +30,8 @@ pub data Outcome {
   holdings: Map<Party, Version>,  // Each honest museum's latest version.
   skipped: List<Skipped>,
   remarks: List<Remark>,
+  proposals: List<Proposal>,   // The honest museums', in the order first sent.
+  gone_through: Set<Version>,  // All that an honest museum came to hold, and the final version.
 }
 
 type Simulation {
@@ -39,6 +42,7 @@ type Simulation {
   deputies: List<Watcher> = [],
   skipped: List<Skipped> = [],
   remarks: List<Remark> = [],
+  proposals: Proposals = Proposals.new(),
 }
 
 // Runs until nothing more can happen. The seed chooses the delays.
@@ -67,13 +71,20 @@ pub fn run<E>(scenario: Scenario, seed: Int, observe: fn(Step) fails E) -> Outco
   var simulation = Simulation.new(scenario, seed)
   while simulation.network.next() is some(event) { observe(simulation.handle(scenario, event)) }
 
-  var holdings = Map<Party, Version>()
-  for party, museum in simulation.museums { holdings[party] = museum.latest() }
+  var holdings = Map<Party, Version>(), gone_through = Set<Version>()
+  for party, museum in simulation.museums {
+    holdings[party] = museum.latest()
+    gone_through.extend(museum.ever_held)
+  }
+
+  if simulation.referee.final_version() is some(settled) { gone_through.add(settled) }
   Outcome {
     referee: simulation.referee,
     holdings,
     skipped: simulation.skipped,
     remarks: simulation.remarks,
+    proposals: simulation.proposals.all,
+    gone_through,
   }
 }
 
@@ -130,9 +141,7 @@ fn Simulation.handle(edit self, scenario: Scenario, take event: Event) -> Step {
   sent = if event.cause is :cue(cue) { @perform(scenario, cue) } else { @deliver(event) }
   for letter in sent {
     @network.send(node, letter)
-    if gist_of(node, letter) is some(gist) {
-      @remarks.push(Remark { at: event.at, by: node, gist })
-    }
+    if is_first_copy(node, letter) { @note(event, letter.message) }
   }
 
   // An alarm that has been replaced still goes off, and its museum ignores it.
@@ -144,13 +153,22 @@ fn Simulation.handle(edit self, scenario: Scenario, take event: Event) -> Step {
   Step { event, sent, agreed: if latest != held { latest } else { none } }
 }
 
-// Every other museum is sent a copy of a remark, so only the first one's counts.
-fn gist_of(sender: Node, letter: Letter) -> Gist? {
-  if letter.to != :museum(if sender == :museum(0) { 1 } else { 0 }) { return none }
-  match letter.message {
-    :decline(decline) => :declined(decline)
-    :restatement(proposal, held) => :restated(held, proposal.version.number)
-    :proposal(_) | :endorsement(_) | :briefing(_) | :filing(_) | :notice(_) => none
+// What a museum tells all the others is only noted once.
+fn is_first_copy(sender: Node, letter: Letter) -> Bool {
+  letter.to == :museum(if sender == :museum(0) { 1 } else { 0 })
+}
+
+// Keeps what the report needs of a message that was sent in answer to this event.
+fn Simulation.note(edit self, event: Event, message: Message) {
+  Event { at, node: by, .. } = event
+  match message {
+    :decline(decline) => @remarks.push(Remark { at, by, gist: :declined(decline) })
+    :restatement(own, held) =>
+      @remarks.push(Remark { at, by, gist: :restated(held, own.version.number) })
+    :proposal(own) if @cheats.has(own.party) => {}
+    :proposal(own) if event.cause is :cue(_) => @proposals.add(own.party, own.version)
+    :proposal(own) => @proposals.retry(own.party, own.version)
+    :endorsement(_) | :briefing(_) | :filing(_) | :notice(_) => {}
   }
 }
 

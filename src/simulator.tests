@@ -215,3 +215,50 @@ test "a cheat can't file a version that it never saw, or count past the last num
   expect outcome.skipped.map(skipped => skipped.reason)
     == ["it has seen no version with that number", "the version numbers have run out"]
 }
+
+// Cairo has endorsed the restatement in advance, so one letter takes Oslo to version 2 and on to 4.
+test "a version goes through even if it's only held in the middle of a step" {
+  scenario = parser.parse("""
+    artwork Heron
+    museum Oslo
+    museum Cairo dishonest
+    record Oslo 2027-03-01 2027-03-31
+    delay 2 2
+    at 0 Cairo offers version 4 Cairo 2027-03-01 2027-03-31 to Cairo
+    at 1 Oslo proposes Cairo 2027-03-01 2027-03-31
+    at 2 Oslo proposes Oslo 2027-03-01 2027-03-31
+    at 3 Cairo offers version 3 Oslo 2027-03-01 2027-03-31 to Cairo
+    at 3 Cairo declines version 3
+    """)
+  var ends_of_steps = List<Version>()
+  outcome = run(scenario, 0, step => if step.agreed is some(it) { ends_of_steps.push(it) })
+  expect ends_of_steps == [version(4, custodian: 1)]
+  expect outcome.gone_through == Set.of([version(2, custodian: 1), version(4, custodian: 1)])
+}
+
+test "choosing its last try makes no second proposal, but choosing another's version makes one" {
+  outcome = play([
+    "at 0 Cairo goes offline",
+    to_lima,
+    "at 0 Lima proposes Oslo 2027-03-01 2027-03-31",
+    "at 3 Oslo proposes version 3 Lima 2027-03-01 2027-03-31",
+    "at 5 Lima proposes version 3 Lima 2027-03-01 2027-03-31",
+  ])
+  expect outcome.skipped.is_empty()
+  expect outcome.proposals == [
+    Proposal { by: 0, first: version(2, custodian: 1), retries: [version(3, custodian: 1)] },
+    Proposal { by: 1, first: version(2) },
+    Proposal { by: 1, first: version(3, custodian: 1) },
+  ]
+}
+
+test "a museum that chooses the version that it restated makes a proposal of it" {
+  outcome = play([
+    "condition Lima bars Lima",
+    "at 0 Cairo goes offline",
+    to_lima,
+    "at 5 Oslo proposes version 3 Oslo 2027-03-01 2027-03-31",
+  ])
+  expect outcome.remarks.last()?.gist == :restated(1, 3) and outcome.skipped.is_empty()
+  expect outcome.proposals.map(it => it.first) == [version(2, custodian: 1), version(3)]
+}
