@@ -959,3 +959,74 @@ test "a proposal that the record closes on, one sent again and a cheat's add no 
       """)
   })
 }
+
+test "a skipped `refuses` isn't traced" with scenarios {
+  with_tool(() => {
+    input = """
+      artwork "The Blue Heron"
+      museum Oslo
+      museum Lima
+      record Oslo 2027-03-01 2027-06-28
+      delay 2 2
+      at 0 Lima goes offline
+      at 1 Lima refuses
+      at 2 Lima comes online
+      at 3 Oslo proposes Lima 2027-07-01 2027-09-30
+      """
+
+    expect run_command("run - --trace", input) == printed("""
+         0  Lima goes offline
+         2  Lima comes online
+         3  Oslo proposes version 2 (Lima, 2027-07-01 to 2027-09-30)
+         5  Lima gets Oslo's proposal of version 2, endorses it, now holds version 2
+         7  Oslo gets Lima's endorsement of version 2, now holds version 2
+
+      Loan of The Blue Heron, shared by Oslo, Lima
+
+      Lima couldn't carry out line 7 at tick 1: it's offline.
+
+      No dispute was opened, so the record is still open.
+      Oslo holds version 2 (Lima, 2027-07-01 to 2027-09-30)
+      Lima holds version 2 (Lima, 2027-07-01 to 2027-09-30)
+      """)
+  })
+}
+
+test "a skipped `withholds` isn't traced, and one that's carried out is" with scenarios {
+  with_tool(() => {
+    input = """
+      artwork "The Blue Heron"
+      museum Oslo
+      museum Lima
+      museum Cairo dishonest
+      record Oslo 2027-03-01 2027-06-28
+      delay 2 2
+      at 0 Cairo goes offline
+      at 1 Cairo withholds
+      at 2 Cairo comes online
+      at 3 Oslo proposes Lima 2027-07-01 2027-09-30
+      at 10 Cairo withholds
+      """
+
+    expect run_command("run - --trace", input) == printed("""
+         0  Cairo goes offline
+         2  Cairo comes online
+         3  Oslo proposes version 2 (Lima, 2027-07-01 to 2027-09-30)
+         5  Lima gets Oslo's proposal of version 2, endorses it
+         5  Cairo gets Oslo's proposal of version 2, endorses it
+         7  Oslo gets Lima's endorsement of version 2
+         7  Cairo gets Lima's endorsement of version 2
+         7  Oslo gets Cairo's endorsement of version 2, now holds version 2
+         7  Lima gets Cairo's endorsement of version 2, now holds version 2
+        10  Cairo starts withholding its endorsements
+
+      Loan of The Blue Heron, shared by Oslo, Lima, Cairo (dishonest)
+
+      Cairo couldn't carry out line 8 at tick 1: it's offline.
+
+      No dispute was opened, so the record is still open.
+      Oslo holds version 2 (Lima, 2027-07-01 to 2027-09-30)
+      Lima holds version 2 (Lima, 2027-07-01 to 2027-09-30)
+      """)
+  })
+}
