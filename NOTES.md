@@ -22,6 +22,7 @@
     reported.
 11. Every proposal that an honest museum sends goes through under its first number, or the report
     mentions it. No line about one is false.
+12. The trace never shows a skipped action.
 
 ## Other rules
 - A challenge doesn't extend the deadline, and a filing that arrives on the deadline's own tick is too

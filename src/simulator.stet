@@ -16,6 +16,7 @@ pub data Step {
   event: Event,
   sent: List<Letter>,
   agreed: Version?,  // The version that this step completed, at an honest museum.
+  is_skipped: Bool,  // The event was a line of the script that couldn't be carried out.
 }
 
 // A line of the script that couldn't be carried out.
@@ -138,6 +139,7 @@ fn Simulation.handle(edit self, scenario: Scenario, take event: Event) -> Step {
   node = event.node
   held = @latest_of(node)
   alarm = @alarm_of(node)
+  skips = @skipped.size
   sent = if event.cause is :cue(cue) { @perform(scenario, cue) } else { @deliver(event) }
   for letter in sent {
     @network.send(node, letter)
@@ -150,7 +152,8 @@ fn Simulation.handle(edit self, scenario: Scenario, take event: Event) -> Step {
   }
 
   latest = @latest_of(node)
-  Step { event, sent, agreed: if latest != held { latest } else { none } }
+  agreed = if latest != held { latest } else { none }
+  Step { event, sent, agreed, is_skipped: @skipped.size > skips }
 }
 
 // What a museum tells all the others is only noted once.

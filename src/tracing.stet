@@ -7,6 +7,7 @@ import ./simulator { Step }
 
 // Returns none for a step in which nothing happened, such as an alarm that's no longer needed.
 pub fn trace_line(scenario: Scenario, step: Step) -> Text? {
+  if step.is_skipped { return none }
   var clauses = List<Text>()
   if trigger(scenario, step.event.cause) is some(clause) { clauses.push(clause) }
   if step.event.cause is :alarm and not step.sent.is_empty() { clauses.push("gives up waiting") }
