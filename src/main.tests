@@ -1030,3 +1030,44 @@ test "a skipped `withholds` isn't traced, and one that's carried out is" with sc
       """)
   })
 }
+
+test "a museum that drops out within a tick reads no mail until it stays" with scenarios {
+  with_tool(() => {
+    input = """
+      artwork "The Blue Heron"
+      museum Oslo
+      museum Lima
+      record Oslo 2027-03-01 2027-06-28
+      delay 2 2
+      at 0 Lima goes offline
+      at 1 Oslo proposes Lima 2027-07-01 2027-09-30
+      at 2 Oslo proposes Oslo 2027-10-01 2027-12-31
+      at 4 Lima comes online
+      at 4 Lima goes offline
+      at 5 Lima comes online
+      at 5 Lima goes offline
+      at 6 Lima comes online
+      """
+
+    expect run_command("run - --trace", input) == printed("""
+         0  Lima goes offline
+         1  Oslo proposes version 2 (Lima, 2027-07-01 to 2027-09-30)
+         2  Oslo proposes version 3 (Oslo, 2027-10-01 to 2027-12-31)
+         4  Lima comes online
+         4  Lima goes offline
+         5  Lima comes online
+         5  Lima goes offline
+         6  Lima comes online
+         6  Lima gets Oslo's proposal of version 2, endorses it, now holds version 2
+         6  Lima gets Oslo's proposal of version 3, endorses it, now holds version 3
+         8  Oslo gets Lima's endorsement of version 2, now holds version 2
+         8  Oslo gets Lima's endorsement of version 3, now holds version 3
+
+      Loan of The Blue Heron, shared by Oslo, Lima
+
+      No dispute was opened, so the record is still open.
+      Oslo holds version 3 (Oslo, 2027-10-01 to 2027-12-31)
+      Lima holds version 3 (Oslo, 2027-10-01 to 2027-12-31)
+      """)
+  })
+}

@@ -28,6 +28,20 @@ grep -qxF 'Final record: version 100001 (M2, 2027-04-01 to 2027-04-30)' out
 } | timeout 40 "$PROGRAM" run - > out
 grep -qxF 'M2 holds version 200001 (M2, 2027-04-01 to 2027-04-30)' out
 
+# A museum comes online and drops out again in each of 100,000 ticks, while its mail piles up.
+{
+  scenario 2 0 | sed '$d; s/ dishonest//'
+  echo 'delay 2 2'
+  echo 'at 0 M2 goes offline'
+  seq 100000 | awk '{
+    print "at " $1 " M1 proposes M2 2027-04-01 2027-04-30"
+    print "at " $1 " M2 comes online"
+    print "at " $1 " M2 goes offline"
+  }'
+  echo 'at 100001 M2 comes online'
+} | timeout 40 "$PROGRAM" run - > out
+grep -qxF 'M1 holds version 100001 (M2, 2027-04-01 to 2027-04-30)' out
+
 # A cheat files each of 100,000 old versions.
 {
   scenario 3 100000
