@@ -46,3 +46,66 @@ test "every delay from the least to the most occurs" (seed: Int) {
   while network.next() is some(event) { ticks.push_unique(event.at) }
   expect ticks == [2, 3, 4, 5]
 }
+
+type EarlyTick = Int where 0 <= it <= 6
+type Pair = Int where 0 <= it <= 1
+type Planned = comes_online | goes_offline | mail | alarm
+
+fn planned_event(line: Size, at: Tick, node: Node, what: Planned) -> Event {
+  cause: Cause = match what {
+    :comes_online => :cue(Cue { at, actor: node, action: :come_online, line })
+    :goes_offline => :cue(Cue { at, actor: node, action: :go_offline, line })
+    :mail => :delivery(:referee, :notice(:standing(line + 1)))
+    :alarm => :alarm
+  }
+
+  Event { at, node, cause }
+}
+
+// In each tick the script's lines come first. Then the nodes that are left online get all that's
+// due, in the order sent, with the alarms last.
+fn plain_order(events: [Event]) -> List<Event> {
+  var order = List<Event>(), waiting = copy events, offline = Set<Node>()
+  for now in 0..=6 {
+    for event in events {
+      :cue(cue) = event.cause else continue
+      if event.at != now { continue }
+      order.push(event)
+      if cue.action is :go_offline {
+        offline.add(event.node)
+      } else {
+        offline.swap_remove(event.node)
+      }
+    }
+
+    due = waiting.filter(it => it.at <= now and not offline.has(it.node))
+    order += due.filter(it => it.cause is :delivery(_, _)).map(it => Event { ..it, at: now })
+    order += due.filter(it => it.cause is :alarm).map(it => Event { ..it, at: now })
+    waiting.retain(it => not due.has(it))
+  }
+
+  order
+}
+
+test "mail is read at the right tick and in the right order, however nodes come and go" (
+  plan: List<(EarlyTick, Pair, Planned)>,
+) {
+  var network = Network.new(Delay { least: 1, most: 1 }, Map(), 0), events = List<Event>()
+  for line, (at, party, what) in plan { events.push(planned_event(line, at, :museum(party), what)) }
+  for event in events { network.schedule(event) }
+
+  var order = List<Event>()
+  while network.next() is some(event) {
+    if event.cause is :cue(cue) {
+      if cue.action is :go_offline {
+        network.disconnect(event.node)
+      } else {
+        network.reconnect(event.node)
+      }
+    }
+
+    order.push(event)
+  }
+
+  expect order == plain_order(events)
+}
