@@ -86,5 +86,6 @@
 - A node that comes back reads its mail in the order sent, so it may endorse or challenge before it
   learns that the record has closed. That changes nothing, and the report points out any museum
   that's left with a newer version.
+- A node that comes online and goes offline again within one tick reads no mail in that tick.
 - Messages are delayed and reordered, but never lost. The referee is honest and always online.
 - An action that can't be carried out, as when its museum is offline, is skipped and reported.

@@ -31,6 +31,9 @@ pub type Network {
   next_serial: Int = 0,
   queue: Heap<Queued> = Heap(),
   mailboxes: Map<Node, List<Queued>> = Map(),  // There's one for each node that's offline.
+  // The mail of nodes that came back in this tick. It stays out of the queue until the tick's cues
+  // are over, so that going offline again costs nothing.
+  unopened: Map<Node, List<Queued>> = Map(),
 }
 
 pub fn Network.new(delay: Delay, links: Map<(Node, Node), Delay>, seed: Int) -> Network {
@@ -53,6 +56,7 @@ pub fn Network.send(edit self, from: Node, letter: Letter) {
 // Moves time on to the next event, or returns none if nothing more will happen. Most of a run is
 // spent moving events about in the queue, which `simd` speeds up.
 pub simd fn Network.next(edit self) -> Event? {
+  if not @unopened.is_empty() and not @has_cue_now() { @open_mail() }
   loop {
     queued = try @queue.pop(is_earlier)
     @now = queued.event.at
@@ -62,15 +66,25 @@ pub simd fn Network.next(edit self) -> Event? {
   }
 }
 
+fn Network.has_cue_now(self) -> Bool {
+  @queue.peek() is some(first) and first.event.at == @now and first.event.cause is :cue(_)
+}
+
+fn Network.open_mail(edit self) {
+  for _, mail in take replace(edit @unopened, Map()) {
+    for queued in take mail {
+      @queue.push(Queued { ..queued, event: Event { ..queued.event, at: @now } }, is_earlier)
+    }
+  }
+}
+
 pub fn Network.is_online(self, node: Node) -> Bool { not @mailboxes.has(node) }
 
 pub fn Network.disconnect(edit self, node: Node) {
-  if @is_online(node) { @mailboxes[node] = [] }
+  if @is_online(node) { @mailboxes[node] = @unopened.swap_remove(node) else [] }
 }
 
 pub fn Network.reconnect(edit self, node: Node) {
   mailbox = @mailboxes.swap_remove(node) else return
-  for queued in take mailbox {
-    @queue.push(Queued { ..queued, event: Event { ..queued.event, at: @now } }, is_earlier)
-  }
+  @unopened[node] = mailbox
 }
