@@ -29,8 +29,6 @@ pub unique type Museum {
   patience: Size,  // How many ticks it waits for a version that it endorsed to be agreed.
   pub readonly signer: Signer,
   pub readonly watcher: Watcher,
-  // Every version that it has come to hold. One letter can take it through two of them.
-  pub readonly ever_held: List<Version> = [],
   // The endorsements of versions not yet agreed.
   tallies: SortedMap<Number, Map<Terms, Map<Party, Endorsement>>> = SortedMap(),
   waitlist: Waitlist = Waitlist.new(),
@@ -333,7 +331,6 @@ fn Museum.tally(edit self, endorsement: Endorsement) -> List<Letter> {
     _ = @tallies.pop_first()
   }
 
-  @ever_held.push(version)
   var letters = @watcher.keep(agreed)
   for deputy, museum in @roster.deputies {
     if museum == @signer.party() {

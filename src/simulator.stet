@@ -44,6 +44,7 @@ type Simulation {
   skipped: List<Skipped> = [],
   remarks: List<Remark> = [],
   proposals: Proposals = Proposals.new(),
+  ever_held: Set<Version> = Set(),  // By any honest museum.
 }
 
 // Runs until nothing more can happen. The seed chooses the delays.
@@ -72,12 +73,8 @@ pub fn run<E>(scenario: Scenario, seed: Int, observe: fn(Step) fails E) -> Outco
   var simulation = Simulation.new(scenario, seed)
   while simulation.network.next() is some(event) { observe(simulation.handle(scenario, event)) }
 
-  var holdings = Map<Party, Version>(), gone_through = Set<Version>()
-  for party, museum in simulation.museums {
-    holdings[party] = museum.latest()
-    gone_through.extend(museum.ever_held)
-  }
-
+  var holdings = Map<Party, Version>(), gone_through = take simulation.ever_held
+  for party, museum in simulation.museums { holdings[party] = museum.latest() }
   if simulation.referee.final_version() is some(settled) { gone_through.add(settled) }
   Outcome {
     referee: simulation.referee,
@@ -153,6 +150,7 @@ fn Simulation.handle(edit self, scenario: Scenario, take event: Event) -> Step {
 
   latest = @latest_of(node)
   agreed = if latest != held { latest } else { none }
+  if agreed is some(version) { @ever_held.add(version) }
   Step { event, sent, agreed, is_skipped: @skipped.size > skips }
 }
 
@@ -166,8 +164,12 @@ fn Simulation.note(edit self, event: Event, message: Message) {
   Event { at, node: by, .. } = event
   match message {
     :decline(decline) => @remarks.push(Remark { at, by, gist: :declined(decline) })
-    :restatement(own, held) =>
+    :restatement(own, held) => {
       @remarks.push(Remark { at, by, gist: :restated(held, own.version.number) })
+
+      // One letter can complete a version and then its restatement, so no step ends on the first.
+      @ever_held.add(Version { number: held, terms: own.version.terms })
+    }
     :proposal(own) if @cheats.has(own.party) => {}
     :proposal(own) if event.cause is :cue(_) => @proposals.add(own.party, own.version)
     :proposal(own) => @proposals.retry(own.party, own.version)
