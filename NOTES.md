@@ -71,7 +71,8 @@
 - A museum restates as soon as it's waiting on versions that it endorsed above the one that it holds,
   and has heard every one of them declined, before or after it endorsed them. It doesn't when it
   couldn't propose, and that isn't reported.
-- A museum goes on waiting on a version that lost a clash, since nobody declined that one.
+- A museum goes on waiting on a version that lost a clash or was overtaken by a higher number, since
+  nobody declined that one. So an honest, online loan can go to the referee and close for good.
 - A restatement is endorsed like any proposal, and identical ones count as endorsements of each other.
 - A museum endorses a restatement even of a version older than the one that it holds. So a cheat that
   falsely declines a version can get it undone under a higher number. Rule 6 is about numbers.

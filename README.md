@@ -76,8 +76,11 @@ in order, before the filings:
     Oslo restated version 1 as version 3 at tick 4.
 
 **An honest loan can still go to the referee.** A museum goes on waiting on a version that lost a
-clash, since nobody declined that one. If the only later proposal is then declined, perhaps nobody
-restates, and patience runs out though everyone is honest and online.
+clash, or that a higher number overtook on its way to another museum, since nobody declined that one.
+If the later proposals are then declined, perhaps nobody restates, and the record closes for good
+though everyone is honest and online. Three plain proposals by one museum in one tick can do it. So
+**let each proposal settle before anyone makes the next**: wait until it's agreed, or until the
+restatement that follows its decline is.
 
 ## Choosing a number
 `proposes version N` is an ordinary proposal under N, and later numbers go on from it. If it's tried

@@ -111,6 +111,27 @@ test "a version that lost a clash was never declined, so it holds up a restateme
   expect outcome.referee.final_version() == version(1)
 }
 
+test "one museum's three proposals can close an honest loan, unless each is left to settle" {
+  gap = each(0, 15)
+  scenario = parser.parse("""
+    artwork Heron
+    museum Oslo
+    museum Lima
+    museum Cairo
+    record Oslo 2027-03-01 2027-06-28
+    condition Lima days 120
+    at 0 Oslo proposes Lima 2027-07-01 2027-09-30
+    at {gap} Oslo proposes Cairo 2027-10-01 2027-12-31
+    at {2 * gap} Oslo proposes Oslo 2027-07-01 2027-12-31
+    """)
+  var closed = 0
+  for seed in 0..1000 {
+    if run(scenario, seed, _ => {}).referee.final_version() is not none { closed += 1 }
+  }
+
+  expect closed == if gap == 0 { 43 } else { 0 }
+}
+
 const crooked: Str = "museum Cairo dishonest"
 
 test "a cheat's plain proposal takes the next number, and is agreed like any other" {
