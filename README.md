@@ -180,3 +180,7 @@ museums takes about 1.5 s and 370 MB. A clash among n museums can take n tries, 
 propose at once take up to about 13 s and 1.8 GB. Each museum that declines a try tells all the
 others, so if half of the museums decline the other half's proposals in such a clash, 50 take about
 1 s and 100 take about 30 s. Each proposal is checked against a museum's conditions one by one.
+
+**A decline is slow in a wide loan with many dishonest museums,** since each of them answers every
+restatement. Among 400 museums, half of them dishonest, one proposal that one museum declines takes
+about 15 s and 2.5 GB. An agreed one takes 0.1 s.
