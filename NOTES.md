@@ -1,10 +1,10 @@
 # Notes
 
 ## Open questions
-- **What should happen when a museum chooses the highest number that it has endorsed, with other
-  terms?** The ticket only skips a lower number, or one that's already held, so it would send this
-  proposal. That breaks rule 3, so the line is skipped, and reported as "version N is out of date".
-  Would a reason of its own be clearer?
+- **Is it a proposal when a museum chooses the very version that it has just restated?** Choosing the
+  version that it last proposed makes no second proposal, and restatements get no line in the report.
+  But this line goes out as an ordinary proposal, and rule 11 asks that each is accounted for. So it
+  counts as one, and may be reported as renumbered or as never having gone through.
 
 ## Rules that must always hold
 1. A version counts only if every museum endorsed exactly that number and those contents.
@@ -45,6 +45,8 @@
 - A museum may choose the highest number that it has endorsed, with the same terms, if that isn't out
   of date. That sends the version as its own ordinary proposal, and starts its patience again. A
   museum that has already endorsed it doesn't answer twice.
+- Choosing that number with other terms would break rule 3, so the line is skipped, and reported as
+  "version N is out of date".
 - A museum judges a chosen number only by what it has held, endorsed and declined itself. If another
   has already endorsed that number or a higher one, the proposal may be dropped.
 - When two ordinary honest proposals clash on a number, the museum that's listed first proposes again
@@ -59,8 +61,8 @@
   listed first. Declining a rival doesn't stop a museum from trying again. The decline goes first, so
   the rival may restate before it gets the new try, which then costs one more number.
 - The reason for a decline, or for skipping a museum's own proposal, is the first of its conditions
-  that's broken, as written. Any other reason to skip the proposal comes before that, except the one
-  in the open question.
+  that's broken, as written. Any other reason to skip the proposal comes before that, except a chosen
+  number whose only fault is that it was endorsed with other terms.
 - A museum declines each proposal that breaks its conditions, whatever its number and however often
   it comes, by telling every other museum. One that's refusing or knows of a dispute stays silent.
 - A decline concerns that number and those terms only. The decliner may still endorse other terms
