@@ -42,6 +42,13 @@ grep -qxF 'M2 holds version 200001 (M2, 2027-04-01 to 2027-04-30)' out
 } | timeout 40 "$PROGRAM" run - > out
 grep -qxF 'M1 holds version 100001 (M2, 2027-04-01 to 2027-04-30)' out
 
+# The report lists each of 100,000 proposals that a museum never read.
+{
+  scenario 3 100000 | sed '$d'
+  echo 'at 0 M2 goes offline'
+} | timeout 40 "$PROGRAM" run - > out
+[ "$(grep -c ' never went through.$' out)" = 100000 ]
+
 # A cheat files each of 100,000 old versions.
 {
   scenario 3 100000
