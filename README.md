@@ -140,6 +140,11 @@ and before the filings. Skipped lines, restatements and a dishonest museum's pro
   That is, it has filed one at least as new, or has been told that one at least as new stands. A
   deputy does this for every valid version that it has received.
 
+**Proved of a proposal's fate:** given its tries, the versions that went through and those that were
+declined, it's rightly judged to have gone through as sent, under a later number (the lowest), or not
+at all, with a decline or without. Collecting those tries and versions, and printing the line, are
+only tested.
+
 **What the proofs leave out.** They say what each node does with the mail and the orders that it gets
 while it's online, and little about the simulator around it. These are only tested:
 - Reading the scenario, and telling each museum its partners, its deputies and its patience.
@@ -171,11 +176,17 @@ false declines and bursts of proposals. It compares all that each honest museum 
 a plain model, and checks the report's declines and restatements. Another 4,000 add chosen numbers,
 and check that each such line goes out under its number or is reported with the right reason.
 
+On all of those runs, and 1,000 more in which a cheat withholds and then files, the audit compares the
+lines on what became of each proposal with the model's. Another test checks that 2,000 scenarios are
+traced just as if their skipped lines had never been written.
+
 ## The code
 The nodes' rules use no I/O, and are in src/museum.stet, src/watcher.stet (a deputy) and
 src/referee.stet. src/cheat.stet is the dishonest museum. src/simulator.stet drives them all over
-src/network.stet. src/defense.stet has the proofs about a node's whole life, and isn't part of the
-program. Each version takes a message between every pair of museums, so one version among 1,000
+src/network.stet, and src/proposals.stet tells what became of each proposal. src/defense.stet has the
+proofs about a node's whole life, and isn't part of the program.
+
+Each version takes a message between every pair of museums, so one version among 1,000
 museums takes about 1.5 s and 370 MB. A clash among n museums can take n tries, so 200 that all
 propose at once take up to about 13 s and 1.8 GB. Each museum that declines a try tells all the
 others, so if half of the museums decline the other half's proposals in such a clash, 50 take about
