@@ -1,11 +1,5 @@
 # Notes
 
-## Open questions
-- **Is it a proposal when a museum chooses the very version that it has just restated?** Choosing the
-  version that it last proposed makes no second proposal, and restatements get no line in the report.
-  But this line goes out as an ordinary proposal, and rule 11 asks that each is accounted for. So it
-  counts as one, and may be reported as renumbered or as never having gone through.
-
 ## Rules that must always hold
 1. A version counts only if every museum endorsed exactly that number and those contents.
 2. The highest valid version that the referee receives before the deadline wins.
@@ -25,70 +19,62 @@
 12. The trace never shows a skipped action.
 
 ## Other rules
-- A challenge doesn't extend the deadline, and a filing that arrives on the deadline's own tick is too
-  late.
-- If nobody who holds the newest version can answer in time, the older one wins.
-- A period may be too short to answer in. If it's no longer than a message's trip from the referee
-  and back, an old version wins though everyone is online.
-- A version whose last endorsement was withheld wins if its holder files it in time, though no honest
-  museum saw it completed.
+These are the ones that neither SPEC.md nor README.md gives.
+
+### Time and mail
+- Messages are delayed and reordered, but never lost. The referee is honest and always online.
 - Within a tick, the script's lines come first, in the order written, then the mail, and last a
-  museum's giving up.
+  museum's giving up. So a node that comes online and goes offline in one tick reads no mail.
+- A node that comes back reads its mail in the order sent, so it may endorse or challenge before it
+  learns that the record has closed. That changes nothing.
+- A museum's patience runs from its most recent endorsement, which may be a restatement.
+
+### Endorsing and numbering
+- An honest museum endorses any proposal or restatement that meets its conditions, whose custodian is
+  a party, and whose number is above all that it has endorsed. So it endorses no version twice, and
+  identical restatements count as endorsements of each other.
+- That includes a restatement of a version older than the one that it holds. So a cheat that falsely
+  declines a version can get it undone under a higher number. Rule 6 is about numbers.
+- It stops endorsing and declining once it refuses, files or hears of a dispute. A version that it had
+  already endorsed can still be completed, and in a dispute it then presents that one too.
+- Its next number is one above all that it has endorsed or declined. Numbers may jump, even to the
+  largest, and it then has none left to propose or restate under. It can still file.
+- When two ordinary honest proposals clash on a number, the museum that's listed first tries again
+  under its next number, and the other's proposal is dropped. When more clash, any but the last one
+  listed may try again, and the delays decide whose terms win. A restatement never tries again, and
+  an ordinary proposal that meets one does, whoever is listed first.
+- A museum judges a chosen number by its own past alone, so the others may drop the proposal.
+- Choosing the version that it last endorsed, unless that's out of date, sends it as the museum's own
+  ordinary proposal and starts its patience again. The report counts a new proposal if the museum had
+  only endorsed or restated that version, but not if it was a try of its latest proposal.
+
+### Declines and restatements
+- A museum declines a proposal that breaks its conditions whatever its number, and however often it
+  comes. It may still endorse other terms under that or a lower number.
+- The reason for a decline, or for skipping a museum's own proposal, is the first of its conditions
+  that's broken, as written. A plain `proposes` gives any other reason to skip it before that.
+- Declining a rival doesn't stop a museum from trying again. The decline goes first, so the rival may
+  restate before it gets the new try, which then costs one more number.
+- A museum is waiting on each version that it endorsed above the one that it holds, and a decline of
+  one counts even if it came before the endorsement. A museum that couldn't propose doesn't restate,
+  and that isn't reported.
+
+### Disputes
+- A filing that arrives on the deadline's own tick is too late.
 - An invalid filing is listed, but doesn't open a dispute. Nobody is penalized for one, or for
   filing an old version.
 - Of two valid versions with one number, which takes every museum being dishonest, the first stands.
+- If nobody who holds the newest version can answer in time, an older one wins, and the report points
+  out each museum that's left with a newer one. That happens with everyone online if the period is no
+  longer than a message's trip from the referee and back.
+- A version whose last endorsement was withheld wins if its holder files it in time, though no honest
+  museum saw it completed.
 - If nobody files, the record stays open, and the report gives each honest museum's latest version.
-- An honest museum endorses any proposal that meets its conditions, whose custodian is a party, and
-  whose number is above all that it has endorsed.
-- Numbers may jump. So a cheat can offer the largest, or an honest museum can choose it. A museum that
-  endorsed or declined it then has no next number to propose or restate under. It can still file.
-- A museum may choose the highest number that it has endorsed, with the same terms, if that isn't out
-  of date. That sends the version as its own ordinary proposal, and starts its patience again. A
-  museum that has already endorsed it doesn't answer twice.
-- Choosing that number with other terms would break rule 3, so the line is skipped, and reported as
-  "version N is out of date".
-- A museum judges a chosen number only by what it has held, endorsed and declined itself. If another
-  has already endorsed that number or a higher one, the proposal may be dropped.
-- When two ordinary honest proposals clash on a number, the museum that's listed first proposes again
-  under its next number, and the other's proposal is dropped. When more clash, any but the last one
-  listed may try again, and the delays decide whose terms win, so the first needn't.
-- A museum that chooses the very version that it last proposed, as a first try or a later one, makes no
-  second proposal. Choosing one that it had only endorsed or restated does make a proposal.
-- A version that everyone endorsed hasn't gone through unless an honest museum comes to hold it or the
-  record closes on it. One that was held, however briefly, has, even if the record closes on an older
-  one.
-- In a clash a restatement never tries again, and an ordinary proposal that meets one does, whoever is
-  listed first. Declining a rival doesn't stop a museum from trying again. The decline goes first, so
-  the rival may restate before it gets the new try, which then costs one more number.
-- The reason for a decline, or for skipping a museum's own proposal, is the first of its conditions
-  that's broken, as written. Any other reason to skip the proposal comes before that, except a chosen
-  number whose only fault is that it was endorsed with other terms.
-- A museum declines each proposal that breaks its conditions, whatever its number and however often
-  it comes, by telling every other museum. One that's refusing or knows of a dispute stays silent.
-- A decline concerns that number and those terms only. The decliner may still endorse other terms
-  under that or a lower number, and may choose that number for a proposal. But its next number is
-  above all that it has endorsed or declined.
-- A decline may be a lie, so it cancels nothing: endorsing, filing and patience go on as before. A
-  dishonest museum that declines picks the version as it would to file, and keeps its endorsements.
-- A museum restates as soon as it's waiting on versions that it endorsed above the one that it holds,
-  and has heard every one of them declined, before or after it endorsed them. It doesn't when it
-  couldn't propose, and that isn't reported.
-- A museum goes on waiting on a version that lost a clash or was overtaken by a higher number, since
-  nobody declined that one. So an honest, online loan can go to the referee and close for good.
-- A restatement is endorsed like any proposal, and identical ones count as endorsements of each other.
-- A museum endorses a restatement even of a version older than the one that it holds. So a cheat that
-  falsely declines a version can get it undone under a higher number. Rule 6 is about numbers.
-- An honest museum stops endorsing once it has filed or heard of a dispute. A version that it had
-  already endorsed can still be completed, and it then presents that one too.
-- A museum's patience runs from its most recent endorsement, which may be a restatement.
 - A deputy only answers: it can't endorse a version or open a dispute. It challenges whether or not
   its museum is offline, since it can't know.
-- A deputy only has the versions that its museum saw completed, and a dishonest museum never briefs
-  one. It doesn't collect endorsements, since a cheat gains as much by withholding. So if the honest
-  museums go offline just after endorsing, a cheat can close on the version before.
-- A node that comes back reads its mail in the order sent, so it may endorse or challenge before it
-  learns that the record has closed. That changes nothing, and the report points out any museum
-  that's left with a newer version.
-- A node that comes online and goes offline again within one tick reads no mail in that tick.
-- Messages are delayed and reordered, but never lost. The referee is honest and always online.
+- A deputy doesn't collect endorsements, since a cheat gains as much by withholding, and a dishonest
+  museum never briefs one. So if the honest museums go offline just after endorsing, a cheat can close
+  on the version before.
+
+### Skipped lines
 - An action that can't be carried out, as when its museum is offline, is skipped and reported.
