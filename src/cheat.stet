@@ -1,6 +1,7 @@
 // A dishonest museum. It endorses every proposal, even two with one number, keeps every endorsement
 // that it sees, and ignores the referee. Beyond that it does what the script says.
 import ./endorsements { Certificate, Endorsement, Seal }
+import ./obstacle { Obstacle }
 import ./protocol { Decline, Letter, Message, Roster, filing }
 import ./record { Number, Party, Terms, Version }
 
@@ -12,11 +13,6 @@ pub type Trick =
   | file_latest
   | file(Number)    // Files an old version, or one that isn't fully endorsed.
   | forge(Version)  // Files terms of its own, with another version's endorsements.
-
-pub table CantCheat | reason: Str {
-  unknown_version   | "it has seen no version with that number"
-  out_of_numbers    | "the version numbers have run out"
-}
 
 pub unique type Cheat {
   seal: Seal,
@@ -56,7 +52,7 @@ pub fn Cheat.receive(edit self, message: Message) -> List<Letter> {
 pub fn Cheat.play(edit self, trick: Trick) -> List<Letter> {
   match trick {
     :propose(terms) => {
-      number = @highest.checked_add(1) else fail CantCheat.out_of_numbers
+      number = @highest.checked_add(1) else fail Obstacle.out_of_numbers
       own = @endorse(Version { number, terms })
       @roster.to_other_museums(own.party, :proposal(own))
     }
@@ -69,11 +65,11 @@ pub fn Cheat.play(edit self, trick: Trick) -> List<Letter> {
       []
     }
     :decline(number) => {
-      version = @leaders.get(number) else fail CantCheat.unknown_version
+      version = @leaders.get(number) else fail Obstacle.unknown_version
       @roster.to_other_museums(@seal.party, :decline(Frozen.of(Decline { version, broken: none })))
     }
     :file_latest => [filing(@latest())]
-    :file(number) => [filing(@best_numbered(number) else fail CantCheat.unknown_version)]
+    :file(number) => [filing(@best_numbered(number) else fail Obstacle.unknown_version)]
     :forge(version) => {
       genuine = @best_numbered(version.number) else @latest()
       endorsements = genuine.endorsements + [@seal.endorse(version)]

@@ -2,6 +2,7 @@
 import sorted { SortedMap }
 import ./conditions { Condition, first_broken, meets_all }
 import ./endorsements { Certificate, Endorsement }
+import ./obstacle { Obstacle }
 import ./protocol { Decline, Letter, Message, Node, Roster, Tick }
 import ./record { Number, Party, Terms, Version }
 import ./signer { Signer }
@@ -10,19 +11,6 @@ import ./watcher { Watcher, files, notice_in }
 
 // What a museum's staff can tell it to do.
 pub type Decision = propose(Terms) | propose_version(Version) | file | refuse
-
-pub table CantPropose | reason: Str {
-  in_dispute          | "the record has gone to the referee"
-  refusing            | "it has stopped endorsing"
-  no_such_museum      | "the custodian isn't a party to the loan"
-  out_of_numbers      | "the version numbers have run out"
-}
-
-// A museum's own proposal breaks this condition of its own.
-pub data Breach { condition: Condition }
-
-// A museum can no longer propose under the number that it chose.
-pub data OutOfDate { number: Number }
 
 pub unique type Museum {
   pub readonly roster: Roster,
@@ -169,7 +157,7 @@ pub fn Museum.wake(edit self, now: Tick) -> List<Letter> {
   if @alarm() is some(due) and now >= due { @watcher.file() } else { [] }
 }
 
-fn Museum.objection(self, terms: Terms) -> CantPropose? {
+fn Museum.objection(self, terms: Terms) -> Obstacle? {
   if @watcher.knows_of_dispute() { return :in_dispute }
   if @is_refusing { return :refusing }
   if terms.custodian >= @roster.museums { :no_such_museum } else { none }
@@ -239,8 +227,8 @@ fn Museum.restate_once(edit self, now: Tick) -> List<Letter> {
 
 fn Museum.endorse_next(edit self, now: Tick, terms: Terms) -> Endorsement {
   if @objection(terms) is some(objection) { fail objection }
-  next = max(@signer.highest, @highest_declined).checked_add(1) else fail CantPropose.out_of_numbers
-  if first_broken(@signer.conditions, terms) is some(condition) { fail Breach { condition } }
+  next = max(@signer.highest, @highest_declined).checked_add(1) else fail Obstacle.out_of_numbers
+  if first_broken(@signer.conditions, terms) is some(condition) { fail Obstacle.breach(condition) }
   @endorse(now, Version { number: next, terms })
     else panic("the number is free, and the conditions are met")
 }
@@ -249,10 +237,10 @@ fn Museum.endorse_chosen(edit self, now: Tick, version: Version) -> Endorsement 
   Version { number, terms } = version
   if @objection(terms) is some(objection) { fail objection }
   if number <= @watcher.number() or number < max(@signer.highest, @highest_declined) {
-    fail OutOfDate { number }
+    fail Obstacle.out_of_date(number)
   }
 
-  if first_broken(@signer.conditions, terms) is some(condition) { fail Breach { condition } }
+  if first_broken(@signer.conditions, terms) is some(condition) { fail Obstacle.breach(condition) }
 
   if @signer.last is some(own) and own.version == version {
     @endorsed_at = now
@@ -260,7 +248,7 @@ fn Museum.endorse_chosen(edit self, now: Tick, version: Version) -> Endorsement 
   }
 
   // The signer refuses a number that it has already used for other terms.
-  @endorse(now, version) else fail OutOfDate { number }
+  @endorse(now, version) else fail Obstacle.out_of_date(number)
 }
 
 fn Museum.endorse(edit self, now: Tick, version: Version) -> Endorsement? {

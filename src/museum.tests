@@ -140,7 +140,7 @@ test "a proposal that uses up the numbers doesn't stop a museum from filing" {
 
 test "a museum doesn't propose what breaks its conditions, but gives any other reason first" {
   var museum = new_museum(conditions: [:bars(2)])
-  expect museum.decide(0, :propose(terms(2))) fails Breach { condition: :bars(2) }
+  expect museum.decide(0, :propose(terms(2))) fails :breach(:bars(2))
   expect museum.alarm() is none
   _ = museum.gets_proposal(0, version(Int.max_value()))
   expect museum.decide(0, :propose(terms(2))) fails :out_of_numbers
@@ -272,10 +272,10 @@ fn Museum.chooses(edit self, chosen: Version, at: Tick = 0) -> List<Letter> {
 
 test "a chosen number may be one that was declined, but no lower" {
   var museum = new_museum(conditions: [:bars(2)])
-  expect museum.chooses(version(1)) fails OutOfDate { number: 1 }
+  expect museum.chooses(version(1)) fails :out_of_date(1)
   _ = museum.gets_proposal(0, version(7, custodian: 2))
-  expect museum.chooses(version(6, custodian: each(0, 2))) fails OutOfDate { number: 6 }
-  expect museum.chooses(version(7, custodian: 2)) fails Breach { condition: :bars(2) }
+  expect museum.chooses(version(6, custodian: each(0, 2))) fails :out_of_date(6)
+  expect museum.chooses(version(7, custodian: 2)) fails :breach(:bars(2))
   expect museum.alarm() is none
   expect museum.chooses(version(7), at: 3) == to_both(:proposal(endorsement(1, version(7))))
   expect museum.alarm() == 13
@@ -289,8 +289,8 @@ test "a number that was endorsed can't be chosen for other terms" {
     museum.gets_proposal(0, version(5))
   }
 
-  expect museum.chooses(version(5, custodian: 1), at: 3) fails OutOfDate { number: 5 }
-  expect museum.chooses(version(5, custodian: 2), at: 3) fails Breach { condition: :bars(2) }
+  expect museum.chooses(version(5, custodian: 1), at: 3) fails :out_of_date(5)
+  expect museum.chooses(version(5, custodian: 2), at: 3) fails :breach(:bars(2))
   expect museum.alarm() == 10
 }
 
@@ -324,5 +324,5 @@ test "a version can't be proposed again once it's held, or a higher one is endor
   var museum = new_museum(conditions: [:bars(2)])
   _ = museum.gets_proposal(0, version(5))
   _ = museum.gets_proposal(2, each(version(5), version(6), version(6, custodian: 2)))
-  expect museum.chooses(version(5)) fails OutOfDate { number: 5 }
+  expect museum.chooses(version(5)) fails :out_of_date(5)
 }

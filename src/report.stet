@@ -1,5 +1,7 @@
 // Puts a run's outcome into words.
 import unicode
+import ./conditions { Condition }
+import ./obstacle { Obstacle }
 import ./protocol { Decline, Node }
 import ./record { Terms, Version }
 import ./referee { Entry, Referee }
@@ -27,10 +29,37 @@ fn skipped_lines(scenario: Scenario, outcome: Outcome) -> Text {
   for skipped in outcome.skipped {
     cue = skipped.cue
     actor = scenario.name_of(cue.actor)
-    text.add("{actor} couldn't carry out line {cue.line} at tick {cue.at}: {skipped.reason}.\n")
+    reason = why_skipped(scenario, skipped.obstacle)
+    text.add("{actor} couldn't carry out line {cue.line} at tick {cue.at}: {reason}.\n")
   }
 
   text
+}
+
+pub fn why_skipped(scenario: Scenario, obstacle: Obstacle) -> Text {
+  match obstacle {
+    :offline => "it's offline"
+    :in_dispute => "the record has gone to the referee"
+    :refusing => "it has stopped endorsing"
+    :no_such_museum => "the custodian isn't a party to the loan"
+    :out_of_numbers => "the version numbers have run out"
+    :out_of_date(number) => "version {number} is out of date"
+    :breach(condition) => breach(scenario, condition)
+    :unknown_version => "it has seen no version with that number"
+  }
+}
+
+pub fn why_declined(scenario: Scenario, decline: Decline) -> Text {
+  if decline.broken is some(condition) { breach(scenario, condition) } else { "no reason given" }
+}
+
+// What a museum says of terms that break this condition.
+fn breach(scenario: Scenario, broken: Condition) -> Text {
+  match broken {
+    :within(from, until) => "outside {from} to {until}"
+    :days(most) => "over its {most}-day limit"
+    :bars(party) => "it bars {scenario.name_of(:museum(party))}"
+  }
 }
 
 fn remarks(scenario: Scenario, outcome: Outcome) -> Text {
@@ -38,17 +67,16 @@ fn remarks(scenario: Scenario, outcome: Outcome) -> Text {
   for remark in outcome.remarks {
     name = scenario.name_of(remark.by)
     text.add(match remark.gist {
-      :declined(it) => "{name} declined {describe(scenario, it.version)} at tick {remark.at}: {why(scenario, it)}.\n"
+      :declined(decline) => {
+        reason = why_declined(scenario, decline)
+        "{name} declined {describe(scenario, decline.version)} at tick {remark.at}: {reason}.\n"
+      }
       :restated(held, number) =>
         "{name} restated version {held} as version {number} at tick {remark.at}.\n"
     })
   }
 
   text
-}
-
-pub fn why(scenario: Scenario, decline: Decline) -> Text {
-  if decline.broken is some(condition) { scenario.reason_for(condition) } else { "no reason given" }
 }
 
 // Tells of each proposal that didn't go through as first sent, unless a decline already does.

@@ -39,12 +39,3 @@ pub fn Scenario.name_of(self, node: Node) -> Str {
     :referee => "referee"
   }
 }
-
-// What a museum says of terms that break this condition.
-pub fn Scenario.reason_for(self, broken: Condition) -> Text {
-  match broken {
-    :within(from, until) => "outside {from} to {until}"
-    :days(most) => "over its {most}-day limit"
-    :bars(party) => "it bars {@museums[party].name}"
-  }
-}

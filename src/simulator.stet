@@ -1,8 +1,9 @@
 // Runs a scenario. It hands out the seals, and then carries each event to the node that it's for.
 import ./cheat { Cheat }
 import ./endorsements { Certificate, Seal }
-import ./museum { Breach, CantPropose, Museum, OutOfDate }
+import ./museum { Museum }
 import ./network { Event, Network }
+import ./obstacle { Obstacle }
 import ./proposals { Proposal, Proposals }
 import ./protocol { Decline, Letter, Message, Node, Tick }
 import ./record { Number, Party, Version }
@@ -15,12 +16,12 @@ import ./watcher { Watcher }
 pub data Step {
   event: Event,
   sent: List<Letter>,
-  agreed: Version?,  // The version that this step completed, at an honest museum.
-  is_skipped: Bool,  // The event was a line of the script that couldn't be carried out.
+  agreed: Version?,     // The version that this step completed, at an honest museum.
+  obstacle: Obstacle?,  // Why the event was skipped, if it was a line of the script.
 }
 
 // A line of the script that couldn't be carried out.
-pub data Skipped { cue: Cue, reason: Text }
+pub data Skipped { cue: Cue, obstacle: Obstacle }
 
 // Something that a museum told all the others, and that the report lists.
 pub data Remark { at: Tick, by: Node, gist: Gist }
@@ -71,7 +72,7 @@ pub fn run<E>(scenario: Scenario, seed: Int, observe: fn(Step) fails E) -> Outco
   }
 
   var simulation = Simulation.new(scenario, seed)
-  while simulation.network.next() is some(event) { observe(simulation.handle(scenario, event)) }
+  while simulation.network.next() is some(event) { observe(simulation.handle(event)) }
 
   var holdings = Map<Party, Version>(), gone_through = take simulation.ever_held
   for party, museum in simulation.museums { holdings[party] = museum.latest() }
@@ -130,14 +131,17 @@ fn Simulation.new(scenario: Scenario, seed: Int) -> Simulation {
   simulation
 }
 
-fn Simulation.handle(edit self, scenario: Scenario, take event: Event) -> Step {
+fn Simulation.handle(edit self, take event: Event) -> Step {
   claim @referee.period == old @referee.period and @referee.roster == old @referee.roster
 
   node = event.node
   held = @latest_of(node)
   alarm = @alarm_of(node)
-  skips = @skipped.size
-  sent = if event.cause is :cue(cue) { @perform(scenario, cue) } else { @deliver(event) }
+  sent = @dispatch(event) catch obstacle {
+    if event.cause is :cue(cue) { @skipped.push(Skipped { cue, obstacle }) }
+    return Step { event, sent: [], agreed: none, obstacle }
+  }
+
   for letter in sent {
     @network.send(node, letter)
     if is_first_copy(node, letter) { @note(event, letter.message) }
@@ -151,7 +155,7 @@ fn Simulation.handle(edit self, scenario: Scenario, take event: Event) -> Step {
   latest = @latest_of(node)
   agreed = if latest != held { latest } else { none }
   if agreed is some(version) { @ever_held.add(version) }
-  Step { event, sent, agreed, is_skipped: @skipped.size > skips }
+  Step { event, sent, agreed, obstacle: none }
 }
 
 // What a museum tells all the others is only noted once.
@@ -190,8 +194,10 @@ fn Simulation.alarm_of(self, node: Node) -> Tick? {
   }
 }
 
-fn Simulation.deliver(edit self, event: Event) -> List<Letter> {
+// Returns the letters that the node sends. It fails if a line of the script has to be skipped.
+fn Simulation.dispatch(edit self, event: Event) -> List<Letter> {
   match (event.node, event.cause) {
+    (_, :cue(cue)) => @perform(cue)
     (:referee, :delivery(from, :filing(certificate))) =>
       @referee.advance_to(event.at) + @referee.hear(from, certificate)
     (:referee, :deadline) => @referee.advance_to(event.at)
@@ -203,32 +209,15 @@ fn Simulation.deliver(edit self, event: Event) -> List<Letter> {
   }
 }
 
-fn Simulation.perform(edit self, scenario: Scenario, cue: Cue) -> List<Letter> {
+fn Simulation.perform(edit self, cue: Cue) -> List<Letter> {
   match (cue.actor, cue.action) {
     (_, :go_offline) => @network.disconnect(cue.actor)
     (_, :come_online) => @network.reconnect(cue.actor)
-    _ if not @network.is_online(cue.actor) => @skip(cue, "it's offline")
-    (:museum(party), :decide(decision)) => {
-      return @museums[party].decide(cue.at, decision) catch objection {
-        match objection {
-          CantPropose(obstacle) => @skip(cue, obstacle.reason)
-          OutOfDate(chosen) => @skip(cue, "version {chosen.number} is out of date")
-          Breach(breach) => @skip(cue, scenario.reason_for(breach.condition))
-        }
-
-        []
-      }
-    }
-    (:museum(party), :cheat(trick)) => {
-      return @cheats[party].play(trick) catch obstacle {
-        @skip(cue, obstacle.reason)
-        []
-      }
-    }
+    _ if not @network.is_online(cue.actor) => fail Obstacle.offline
+    (:museum(party), :decide(decision)) => return @museums[party].decide(cue.at, decision)
+    (:museum(party), :cheat(trick)) => return @cheats[party].play(trick)
     else => panic("the parser only gives a node actions that suit it")
   }
 
   []
 }
-
-fn Simulation.skip(edit self, cue: Cue, reason: Str) { @skipped.push(Skipped { cue, reason }) }

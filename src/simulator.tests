@@ -1,5 +1,6 @@
 import ./parser
 import ./referee { Ruling }
+import ./report { why_skipped }
 import ./samples { version }
 
 // Oslo is museum 0, Lima is 1 and Cairo is 2. Every message takes two ticks.
@@ -25,6 +26,12 @@ fn play(script: [Str], cairo: Str = "museum Cairo") -> Outcome {
 
 fn Outcome.docket(self) -> List<(Tick, Node, Int, Ruling)> {
   @referee.docket.map(it => (it.at, it.from, Int(it.certificate.version.number), it.ruling))
+}
+
+// Each line that was skipped, with the reason in the report's words.
+fn skipped_lines(script: [Str], cairo: Str = "museum Cairo") -> List<Text> {
+  scenario = loan(script, cairo)
+  run(scenario, 0, _ => {}).skipped.map(it => "{it.cue.line}: {why_skipped(scenario, it.obstacle)}")
 }
 
 const to_lima: Str = "at 0 Oslo proposes Lima 2027-03-01 2027-03-31"
@@ -90,14 +97,13 @@ test "a museum that slept through its alarm reads its mail before it files" {
 }
 
 test "what can't be done is reported" {
-  outcome = play([
+  skipped = skipped_lines([
     "at 0 Lima goes offline",
     "at 0 Lima files",
     "at 0 Oslo files",
     "at 0 Oslo proposes Lima 2027-03-01 2027-03-31",
   ])
-  expect outcome.skipped.map(skipped => "{skipped.cue.line}: {skipped.reason}")
-    == ["10: it's offline", "12: the record has gone to the referee"]
+  expect skipped == ["10: it's offline", "12: the record has gone to the referee"]
 }
 
 test "a version that lost a clash was never declined, so it holds up a restatement" {
@@ -225,7 +231,7 @@ test "a withheld version wins if it's filed in time, since everyone did endorse 
 }
 
 test "a cheat can't file a version that it never saw, or count past the last number" {
-  outcome = play(
+  skipped = skipped_lines(
     [
       "at 0 Cairo files version 2",
       "at 0 Cairo offers version {Int.max_value()} Oslo 2027-03-01 2027-03-31 to Cairo",
@@ -233,8 +239,8 @@ test "a cheat can't file a version that it never saw, or count past the last num
     ],
     crooked,
   )
-  expect outcome.skipped.map(skipped => skipped.reason)
-    == ["it has seen no version with that number", "the version numbers have run out"]
+  expect skipped
+    == ["9: it has seen no version with that number", "11: the version numbers have run out"]
 }
 
 // Cairo has endorsed the restatement in advance, so one letter takes Oslo to version 2 and on to 4.

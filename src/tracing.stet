@@ -1,13 +1,13 @@
 // Puts each step of a run into words, for --trace.
 import ./network { Cause }
 import ./protocol { Letter, Message, Node }
-import ./report { describe, why }
+import ./report { describe, why_declined }
 import ./scenario { Action, Scenario }
 import ./simulator { Step }
 
 // Returns none for a step in which nothing happened, such as an alarm that's no longer needed.
 pub fn trace_line(scenario: Scenario, step: Step) -> Text? {
-  if step.is_skipped { return none }
+  if step.obstacle is not none { return none }
   var clauses = List<Text>()
   if trigger(scenario, step.event.cause) is some(clause) { clauses.push(clause) }
   if step.event.cause is :alarm and not step.sent.is_empty() { clauses.push("gives up waiting") }
@@ -53,7 +53,7 @@ fn sending(scenario: Scenario, letter: Letter) -> Text {
   match letter.message {
     :proposal(it) => "proposes {describe(scenario, it.version)}"
     :endorsement(_) => "endorses it"
-    :decline(it) => "declines {describe(scenario, it.version)}: {why(scenario, it)}"
+    :decline(it) => "declines {describe(scenario, it.version)}: {why_declined(scenario, it)}"
     :restatement(it, held) => "restates version {held} as version {it.version.number}"
     :briefing(_) => "briefs {scenario.name_of(letter.to)}"
     :filing(it) => "files version {it.version.number}"
