@@ -97,7 +97,7 @@ pub fn Museum.decide(edit self, now: Tick, decision: Decision) -> List<Letter> {
 
   match decision {
     :propose(terms) => @propose(now, terms) + @restate(now)
-    :propose_version(version) => @propose_version(now, version) + @restate(now)
+    :propose_version(version) => @propose(now, version.terms, version.number) + @restate(now)
     :file => @watcher.file()
     :refuse => {
       @is_refusing = true
@@ -163,24 +163,13 @@ fn Museum.objection(self, terms: Terms) -> Obstacle? {
   if terms.custodian >= @roster.museums { :no_such_museum } else { none }
 }
 
-fn Museum.propose(edit self, now: Tick, terms: Terms) -> List<Letter> {
+// Proposes these terms under the chosen number, or else under its next one.
+fn Museum.propose(edit self, now: Tick, terms: Terms, chosen: Number? = none) -> List<Letter> {
   claim if @watcher.latest != old @watcher.latest { succeeds and @briefs_deputies(result) }
   claim @watcher.keeps_track(old @watcher, none, if succeeds { result } else { [] })
+  claim if succeeds and chosen is some(number) { @proposes_just(Version { number, terms }, result) }
 
-  own = @endorse_next(now, terms)
-  @put_forward(own)
-}
-
-fn Museum.propose_version(edit self, now: Tick, version: Version) -> List<Letter> {
-  claim if @watcher.latest != old @watcher.latest { succeeds and @briefs_deputies(result) }
-  claim @watcher.keeps_track(old @watcher, none, if succeeds { result } else { [] })
-  claim if succeeds { @proposes_just(version, result) }
-
-  own = @endorse_chosen(now, version)
-  @put_forward(own)
-}
-
-fn Museum.put_forward(edit self, own: Endorsement) -> List<Letter> {
+  own = @endorse_own(now, terms, chosen)
   @proposed = own.version
   @to_others(:proposal(own)) + @tally(own)
 }
@@ -221,34 +210,39 @@ fn Museum.restate_once(edit self, now: Tick) -> List<Letter> {
   claim if succeeds { has_no_proposal(result) }
 
   held = @latest()
-  own = @endorse_next(now, held.terms)
+  own = @endorse_own(now, held.terms)
   @to_others(:restatement(own, of: held.number)) + @tally(own)
 }
 
-fn Museum.endorse_next(edit self, now: Tick, terms: Terms) -> Endorsement {
+// Endorses a proposal or a restatement of its own. The order of the tests is a rule, since the
+// report gives the first obstacle: an objection, the number, and then the conditions. A number
+// whose only fault is that it was endorsed with other terms comes last.
+fn Museum.endorse_own(edit self, now: Tick, terms: Terms, chosen: Number? = none) -> Endorsement {
   if @objection(terms) is some(objection) { fail objection }
-  next = max(@signer.highest, @highest_declined).checked_add(1) else fail Obstacle.out_of_numbers
-  if first_broken(@signer.conditions, terms) is some(condition) { fail Obstacle.breach(condition) }
-  @endorse(now, Version { number: next, terms })
-    else panic("the number is free, and the conditions are met")
-}
-
-fn Museum.endorse_chosen(edit self, now: Tick, version: Version) -> Endorsement {
-  Version { number, terms } = version
-  if @objection(terms) is some(objection) { fail objection }
-  if number <= @watcher.number() or number < max(@signer.highest, @highest_declined) {
-    fail Obstacle.out_of_date(number)
-  }
-
+  if chosen is some(number) and @has_passed(number) { fail Obstacle.out_of_date(number) }
+  version = Version { number: chosen else @next_number(), terms }
   if first_broken(@signer.conditions, terms) is some(condition) { fail Obstacle.breach(condition) }
 
+  // It may choose the version that it last endorsed, and then waits for that afresh.
   if @signer.last is some(own) and own.version == version {
     @endorsed_at = now
     return own
   }
 
   // The signer refuses a number that it has already used for other terms.
-  @endorse(now, version) else fail Obstacle.out_of_date(number)
+  @endorse(now, version) else fail Obstacle.out_of_date(version.number)
+}
+
+// The highest number that it has endorsed or declined.
+fn Museum.highest_used(self) -> Int { max(@signer.highest, @highest_declined) }
+
+fn Museum.next_number(self) -> Number {
+  @highest_used().checked_add(1) else fail Obstacle.out_of_numbers
+}
+
+// Whether it holds this number or a higher one, or has used a higher one.
+fn Museum.has_passed(self, number: Number) -> Bool {
+  number <= @watcher.number() or number < @highest_used()
 }
 
 fn Museum.endorse(edit self, now: Tick, version: Version) -> Endorsement? {
