@@ -9,7 +9,8 @@ import ./protocol { Message, Node, Notice, Tick }
 import ./record { Party, Version }
 import ./report { report }
 import ./scenario { Delay, Scenario }
-import ./simulator { Step }
+import ./simulator
+import ./step { Step }
 
 type Run {
   scenario: Scenario,
@@ -117,18 +118,20 @@ fn Run.agreements(self, party: Party) -> List<(Tick, Version)> {
   var agreements: List<(Tick, Version)> = [(0, Version { number: 1, terms: @scenario.first_terms })]
   for step in @steps {
     if step.event.node != :museum(party) { continue }
-    var messages = step.sent.map(letter => letter.message), agreed: Version? = none
+    var messages = step.sent.map(letter => letter.message), agreed = List<Version>()
     if step.event.cause is :delivery(_, message) { messages.insert(0, message) }
     for message in messages {
       if message is :proposal(it) | :endorsement(it) | :restatement(it, _) {
         endorsers.get_or_insert(it.version, Set()).add(it.party)
         is_newer = agreements.all(((_, held)) => held.number < it.version.number)
-        if is_newer and endorsers[it.version].size == @scenario.museums.size { agreed = it.version }
+        if is_newer and endorsers[it.version].size == @scenario.museums.size {
+          agreed.push(it.version)
+          agreements.push((step.event.at, it.version))
+        }
       }
     }
 
     expect step.agreed == agreed
-    if agreed is some(version) { agreements.push((step.event.at, version)) }
   }
 
   agreements

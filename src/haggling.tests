@@ -5,7 +5,7 @@ import ./conditions { Condition }
 import ./protocol { Decline, Message }
 import ./record { Party, Terms, Version }
 import ./scenario { Cue, Scenario }
-import ./simulator { Step }
+import ./step { Step }
 
 // The turns that a set of runs has to reach, or it would show little.
 pub type Turn =

@@ -1,6 +1,7 @@
 // Puts a run's outcome into words.
 import unicode
 import ./conditions { Condition }
+import ./ledger { Ledger }
 import ./obstacle { Obstacle }
 import ./protocol { Decline, Node }
 import ./record { Terms, Version }
@@ -14,9 +15,9 @@ pub fn report(scenario: Scenario, outcome: Outcome) -> Text {
     .join(", ")
   sections = [
     "Loan of {scenario.artwork}, shared by {names}\n",
-    skipped_lines(scenario, outcome),
-    remarks(scenario, outcome),
-    fates(scenario, outcome),
+    skipped_lines(scenario, outcome.ledger),
+    remarks(scenario, outcome.ledger),
+    fates(scenario, outcome.ledger),
     docket(scenario, outcome.referee),
     conclusion(scenario, outcome),
   ]
@@ -24,9 +25,9 @@ pub fn report(scenario: Scenario, outcome: Outcome) -> Text {
   sections.filter(section => not section.is_empty()).join("\n")
 }
 
-fn skipped_lines(scenario: Scenario, outcome: Outcome) -> Text {
+fn skipped_lines(scenario: Scenario, ledger: Ledger) -> Text {
   var text = ""
-  for skipped in outcome.skipped {
+  for skipped in ledger.skipped {
     cue = skipped.cue
     actor = scenario.name_of(cue.actor)
     reason = why_skipped(scenario, skipped.obstacle)
@@ -62,9 +63,9 @@ fn breach(scenario: Scenario, broken: Condition) -> Text {
   }
 }
 
-fn remarks(scenario: Scenario, outcome: Outcome) -> Text {
+fn remarks(scenario: Scenario, ledger: Ledger) -> Text {
   var text = ""
-  for remark in outcome.remarks {
+  for remark in ledger.remarks {
     name = scenario.name_of(remark.by)
     text.add(match remark.gist {
       :declined(decline) => {
@@ -80,14 +81,10 @@ fn remarks(scenario: Scenario, outcome: Outcome) -> Text {
 }
 
 // Tells of each proposal that didn't go through as first sent, unless a decline already does.
-fn fates(scenario: Scenario, outcome: Outcome) -> Text {
-  var declined = Set<Version>(), text = ""
-  for remark in outcome.remarks {
-    if remark.gist is :declined(decline) { declined.add(decline.version) }
-  }
-
-  for proposal in outcome.proposals {
-    ending = match proposal.fate(outcome.gone_through, declined) {
+fn fates(scenario: Scenario, ledger: Ledger) -> Text {
+  var text = ""
+  for proposal in ledger.proposals.all {
+    ending = match ledger.fate_of(proposal) {
       :went_through | :declined => continue
       :renumbered(number) => "went through as version {number}"
       :lost => "never went through"

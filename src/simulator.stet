@@ -1,39 +1,22 @@
 // Runs a scenario. It hands out the seals, and then carries each event to the node that it's for.
 import ./cheat { Cheat }
 import ./endorsements { Certificate, Seal }
+import ./ledger { Ledger }
 import ./museum { Museum }
 import ./network { Event, Network }
 import ./obstacle { Obstacle }
-import ./proposals { Proposal, Proposals }
-import ./protocol { Decline, Letter, Message, Node, Tick }
-import ./record { Number, Party, Version }
+import ./protocol { Letter, Node, Tick }
+import ./record { Party, Version }
 import ./referee { Referee }
 import ./scenario { Cue, Scenario }
 import ./signer { Signer }
+import ./step { Step }
 import ./watcher { Watcher }
-
-// An event, and what its node did about it.
-pub data Step {
-  event: Event,
-  sent: List<Letter>,
-  agreed: Version?,     // The version that this step completed, at an honest museum.
-  obstacle: Obstacle?,  // Why the event was skipped, if it was a line of the script.
-}
-
-// A line of the script that couldn't be carried out.
-pub data Skipped { cue: Cue, obstacle: Obstacle }
-
-// Something that a museum told all the others, and that the report lists.
-pub data Remark { at: Tick, by: Node, gist: Gist }
-pub type Gist = declined(Decline) | restated(held: Number, number: Number)
 
 pub data Outcome {
   referee: Referee,
   holdings: Map<Party, Version>,  // Each honest museum's latest version.
-  skipped: List<Skipped>,
-  remarks: List<Remark>,
-  proposals: List<Proposal>,   // The honest museums', in the order first sent.
-  gone_through: Set<Version>,  // All that an honest museum came to hold, and the final version.
+  ledger: Ledger,
 }
 
 type Simulation {
@@ -42,10 +25,6 @@ type Simulation {
   museums: Map<Party, Museum> = Map(),
   cheats: Map<Party, Cheat> = Map(),
   deputies: List<Watcher> = [],
-  skipped: List<Skipped> = [],
-  remarks: List<Remark> = [],
-  proposals: Proposals = Proposals.new(),
-  ever_held: Set<Version> = Set(),  // By any honest museum.
 }
 
 // Runs until nothing more can happen. The seed chooses the delays.
@@ -71,20 +50,17 @@ pub fn run<E>(scenario: Scenario, seed: Int, observe: fn(Step) fails E) -> Outco
       and result.referee.roster.deputies.size == scenario.deputies.size
   }
 
-  var simulation = Simulation.new(scenario, seed)
-  while simulation.network.next() is some(event) { observe(simulation.handle(event)) }
-
-  var holdings = Map<Party, Version>(), gone_through = take simulation.ever_held
-  for party, museum in simulation.museums { holdings[party] = museum.latest() }
-  if simulation.referee.final_version() is some(settled) { gone_through.add(settled) }
-  Outcome {
-    referee: simulation.referee,
-    holdings,
-    skipped: simulation.skipped,
-    remarks: simulation.remarks,
-    proposals: simulation.proposals.all,
-    gone_through,
+  var simulation = Simulation.new(scenario, seed), ledger = Ledger.new()
+  while simulation.network.next() is some(event) {
+    step = simulation.handle(event)
+    ledger.note(scenario, step)
+    observe(step)
   }
+
+  if simulation.referee.final_version() is some(final) { ledger.note_close(final) }
+  var holdings = Map<Party, Version>()
+  for party, museum in simulation.museums { holdings[party] = museum.latest() }
+  Outcome { referee: simulation.referee, holdings, ledger }
 }
 
 fn Simulation.new(scenario: Scenario, seed: Int) -> Simulation {
@@ -137,48 +113,32 @@ fn Simulation.handle(edit self, take event: Event) -> Step {
   node = event.node
   held = @latest_of(node)
   alarm = @alarm_of(node)
-  sent = @dispatch(event) catch obstacle {
-    if event.cause is :cue(cue) { @skipped.push(Skipped { cue, obstacle }) }
-    return Step { event, sent: [], agreed: none, obstacle }
-  }
-
-  for letter in sent {
-    @network.send(node, letter)
-    if is_first_copy(node, letter) { @note(event, letter.message) }
-  }
+  sent = @dispatch(event) catch obstacle { return Step { event, obstacle } }
+  for letter in sent { @network.send(node, letter) }
 
   // An alarm that has been replaced still goes off, and its museum ignores it.
   if @alarm_of(node) is some(at) and alarm != at {
     @network.schedule(Event { at, node, cause: if node is :referee { :deadline } else { :alarm } })
   }
 
-  latest = @latest_of(node)
-  agreed = if latest != held { latest } else { none }
-  if agreed is some(version) { @ever_held.add(version) }
-  Step { event, sent, agreed, obstacle: none }
-}
-
-// What a museum tells all the others is only noted once.
-fn is_first_copy(sender: Node, letter: Letter) -> Bool {
-  letter.to == :museum(if sender == :museum(0) { 1 } else { 0 })
-}
-
-// Keeps what the report needs of a message that was sent in answer to this event.
-fn Simulation.note(edit self, event: Event, message: Message) {
-  Event { at, node: by, .. } = event
-  match message {
-    :decline(decline) => @remarks.push(Remark { at, by, gist: :declined(decline) })
-    :restatement(own, held) => {
-      @remarks.push(Remark { at, by, gist: :restated(held, own.version.number) })
-
-      // One letter can complete a version and then its restatement, so no step ends on the first.
-      @ever_held.add(Version { number: held, terms: own.version.terms })
-    }
-    :proposal(own) if @cheats.has(own.party) => {}
-    :proposal(own) if event.cause is :cue(_) => @proposals.add(own.party, own.version)
-    :proposal(own) => @proposals.retry(own.party, own.version)
-    :endorsement(_) | :briefing(_) | :filing(_) | :notice(_) => {}
+  var step = Step { event, sent }
+  if held is some(before) and @latest_of(node) is some(after) and after != before {
+    step.agreed = newly_held(before, after, step.sent)
   }
+
+  step
+}
+
+// The versions that a museum came to hold in a step, from what it held at each end. It can only
+// pass through one on the way by restating it, and then its letters tell which.
+fn newly_held(before: Version, after: Version, sent: [Letter]) -> List<Version> {
+  for letter in sent {
+    if letter.message is :restatement(own, number) and before.number < number < after.number {
+      return [Version { number, terms: own.version.terms }, after]
+    }
+  }
+
+  [after]
 }
 
 fn Simulation.latest_of(self, node: Node) -> Version? {

@@ -1,4 +1,5 @@
 import ./parser
+import ./proposals { Proposal }
 import ./referee { Ruling }
 import ./report { why_skipped }
 import ./samples { version }
@@ -31,7 +32,8 @@ fn Outcome.docket(self) -> List<(Tick, Node, Int, Ruling)> {
 // Each line that was skipped, with the reason in the report's words.
 fn skipped_lines(script: [Str], cairo: Str = "museum Cairo") -> List<Text> {
   scenario = loan(script, cairo)
-  run(scenario, 0, _ => {}).skipped.map(it => "{it.cue.line}: {why_skipped(scenario, it.obstacle)}")
+  ledger = run(scenario, 0, _ => {}).ledger
+  ledger.skipped.map(it => "{it.cue.line}: {why_skipped(scenario, it.obstacle)}")
 }
 
 const to_lima: Str = "at 0 Oslo proposes Lima 2027-03-01 2027-03-31"
@@ -113,7 +115,7 @@ test "a version that lost a clash was never declined, so it holds up a restateme
     "at 0 Lima proposes Oslo 2027-03-01 2027-03-31",
     "at 1 Oslo proposes Cairo 2027-03-01 2027-03-31",
   ])
-  expect outcome.remarks.map(remark => remark.gist is :declined(_)) == [true]
+  expect outcome.ledger.remarks.map(remark => remark.gist is :declined(_)) == [true]
   expect outcome.referee.final_version() == version(1)
 }
 
@@ -257,10 +259,10 @@ test "a version goes through even if it's only held in the middle of a step" {
     at 3 Cairo offers version 3 Oslo 2027-03-01 2027-03-31 to Cairo
     at 3 Cairo declines version 3
     """)
-  var ends_of_steps = List<Version>()
-  outcome = run(scenario, 0, step => if step.agreed is some(it) { ends_of_steps.push(it) })
-  expect ends_of_steps == [version(4, custodian: 1)]
-  expect outcome.gone_through == Set.of([version(2, custodian: 1), version(4, custodian: 1)])
+  var agreed = List<List<Version>>()
+  outcome = run(scenario, 0, step => if not step.agreed.is_empty() { agreed.push(step.agreed) })
+  expect agreed == [[version(2, custodian: 1), version(4, custodian: 1)]]
+  expect outcome.ledger.gone_through == Set.of([version(2, custodian: 1), version(4, custodian: 1)])
 }
 
 test "choosing its last try makes no second proposal, but choosing another's version makes one" {
@@ -271,8 +273,8 @@ test "choosing its last try makes no second proposal, but choosing another's ver
     "at 3 Oslo proposes version 3 Lima 2027-03-01 2027-03-31",
     "at 5 Lima proposes version 3 Lima 2027-03-01 2027-03-31",
   ])
-  expect outcome.skipped.is_empty()
-  expect outcome.proposals == [
+  expect outcome.ledger.skipped.is_empty()
+  expect outcome.ledger.proposals.all == [
     Proposal { by: 0, first: version(2, custodian: 1), retries: [version(3, custodian: 1)] },
     Proposal { by: 1, first: version(2) },
     Proposal { by: 1, first: version(3, custodian: 1) },
@@ -286,6 +288,7 @@ test "a museum that chooses the version that it restated makes a proposal of it"
     to_lima,
     "at 5 Oslo proposes version 3 Oslo 2027-03-01 2027-03-31",
   ])
-  expect outcome.remarks.last()?.gist == :restated(1, 3) and outcome.skipped.is_empty()
-  expect outcome.proposals.map(it => it.first) == [version(2, custodian: 1), version(3)]
+  expect outcome.ledger.remarks.last()?.gist == :restated(1, 3)
+    and outcome.ledger.skipped.is_empty()
+  expect outcome.ledger.proposals.all.map(it => it.first) == [version(2, custodian: 1), version(3)]
 }

@@ -3,7 +3,7 @@ import ./network { Cause }
 import ./protocol { Letter, Message, Node }
 import ./report { describe, why_declined }
 import ./scenario { Action, Scenario }
-import ./simulator { Step }
+import ./step { Step }
 
 // Returns none for a step in which nothing happened, such as an alarm that's no longer needed.
 pub fn trace_line(scenario: Scenario, step: Step) -> Text? {
@@ -13,7 +13,7 @@ pub fn trace_line(scenario: Scenario, step: Step) -> Text? {
   if step.event.cause is :alarm and not step.sent.is_empty() { clauses.push("gives up waiting") }
   clauses.append(step.sent.map(letter => sending(scenario, letter)))
   clauses.dedup()  // A letter to everyone is told once.
-  if step.agreed is some(version) { clauses.push("now holds version {version.number}") }
+  if step.agreed.last() is some(version) { clauses.push("now holds version {version.number}") }
   if clauses.is_empty() { return none }
   tick = "{step.event.at}".pad_start(4)
   "{tick}  {scenario.name_of(step.event.node)} {clauses.join(", ")}\n"

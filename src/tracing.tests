@@ -15,9 +15,9 @@ test "a run is traced just as if its skipped lines had never been written, in 2,
   for seed in 0..2000 {
     scenario = parser.parse(haggle(seed, chooses_numbers: true))
     (text, outcome) = traced(scenario, seed)
-    script = scenario.script.filter(cue => not outcome.skipped.any(it => it.cue == cue))
+    script = scenario.script.filter(cue => not outcome.ledger.skipped.any(it => it.cue == cue))
     expect text == traced(Scenario { ..scenario, script }, seed).0
-    skipped += outcome.skipped.map(it => it.cue.action)
+    skipped += outcome.ledger.skipped.map(it => it.cue.action)
   }
 
   // These two send nothing, so they're the likeliest to be traced wrongly.
