@@ -1,4 +1,4 @@
-import ./ordeals { haggle }
+import ./audit/ordeals { haggle }
 import ./parser
 import ./simulator { Outcome }
 

@@ -2,7 +2,7 @@
 // have several deputies, any link may be slow, a cheat offers each museum what it likes, and the
 // script is out of order.
 import random
-import ./protocol { Tick }
+import ../protocol { Tick }
 
 type Ordeal {
   rng: random.Rng,

@@ -1,36 +1,20 @@
-// The audit's checks of numbering, conditions, declines, restatements, clashes and what became of
-// each proposal. They replay each honest museum's mail through a slow, plain model, which calls
-// none of the nodes' code.
-import ./conditions { Condition }
-import ./protocol { Decline, Message }
-import ./record { Party, Terms, Version }
-import ./scenario { Cue, Scenario }
-import ./step { Step }
-
-// The turns that a set of runs has to reach, or it would show little.
-pub type Turn =
-  | kept_silent
-  | declined_and_tried_again
-  | tried_again_against_earlier_restater
-  | restated_with_no_decline_in_the_mail
-  | restated_twice_at_once
-  | agreed_to_restate_a_change
-  | lost_a_proposal
-  | renumbered_a_proposal
-  | had_a_later_try_declined
-  | had_a_declined_proposal_go_through
-  | chose_its_last_proposal
-  | chose_a_declined_number
-  | chose_an_endorsed_version
-  | chose_an_endorsed_number_for_other_terms
-  | chose_a_held_version
-  | chose_below_a_decline
-
-// Only a scenario with chosen numbers can reach these.
-pub fn Turn.is_a_choice(self) -> Bool { @name.starts_with("chose_") }
+// A slow, plain model of how an honest museum numbers, endorses, declines, restates and tries
+// again. Each museum's mail is replayed through it, and it calls none of the nodes' code.
+import ../conditions { Condition }
+import ../protocol { Decline, Message }
+import ../record { Party, Terms, Version }
+import ../scenario { Cue, Scenario }
+import ../step { Step }
+import ./cases { Turn }
+import ./run { Run }
+import ./wording { reason_for }
 
 // What a museum tells the others, less the endorsement that goes with it.
-type Word = proposes(Version) | endorses(Version) | restates(Version, of: Int) | declines(Decline)
+pub type Word =
+  | proposes(Version)
+  | endorses(Version)
+  | restates(Version, of: Int)
+  | declines(Decline)
 
 fn word_in(message: Message) -> Word? {
   match message {
@@ -51,24 +35,16 @@ fn breaks(terms: Terms, condition: Condition) -> Bool {
   }
 }
 
-fn wording(scenario: Scenario, broken: Condition?) -> Text {
-  match broken {
-    some(:within(from, until)) => "outside {from} to {until}"
-    some(:days(most)) => "over its {most}-day limit"
-    some(:bars(party)) => "it bars {scenario.museums[party].name}"
-    none => "no reason given"
-  }
-}
+// The line that made a proposal, and each version that it was tried as.
+pub data ModelProposal { cue: Cue, tries: List<Version> }
 
-data Proposal { cue: Cue, tries: List<Version> }
-
-type Model {
+pub data Model {
   party: Party,
   museums: Size,
   conditions: List<Condition>,
   held: Version,
   ever_held: List<Version> = [],
-  proposals: List<Proposal> = [],
+  proposals: List<ModelProposal> = [],
   endorsed: List<Version>,
   endorsers: Map<Version, Set<Party>> = Map(),
   declined: List<Version> = [],
@@ -126,7 +102,7 @@ fn Model.choose(edit self, scenario: Scenario, version: Version, edit turns: Set
     return out_of_date
   }
 
-  if @broken_by(version.terms) is some(broken) { return wording(scenario, broken) }
+  if @broken_by(version.terms) is some(broken) { return reason_for(scenario, broken) }
   if @endorsed.any(it => it.number == number and it != version) {
     turns.add(:chose_an_endorsed_number_for_other_terms)
     return out_of_date
@@ -191,12 +167,12 @@ fn Model.follow(edit self, scenario: Scenario, step: Step, is_online: Bool, edit
       if reason is none and @proposals.any(it => it.tries.has(version)) {
         turns.add(:chose_its_last_proposal)
       } else if reason is none {
-        @proposals.push(Proposal { cue, tries: [version] })
+        @proposals.push(ModelProposal { cue, tries: [version] })
       }
     }
     :cue(cue) if is_online => {
       if cue.action is :decide(:propose(terms)) and @propose(terms) is some(version) {
-        @proposals.push(Proposal { cue, tries: [version] })
+        @proposals.push(ModelProposal { cue, tries: [version] })
       }
 
       if cue.action is :decide(:refuse) { @is_refusing = true }
@@ -221,12 +197,13 @@ fn Model.follow(edit self, scenario: Scenario, step: Step, is_online: Bool, edit
   }
 }
 
-fn words_to(step: Step, party: Party) -> List<Word> {
+pub fn words_to(step: Step, party: Party) -> List<Word> {
   step.sent.filter(letter => letter.to == :museum(party)).filter_map(it => word_in(it.message))
 }
 
 // In each step, the museum tells every other one just what the model does.
-fn replay(scenario: Scenario, steps: [Step], party: Party, edit turns: Set<Turn>) -> Model {
+fn replay(run: Run, party: Party, edit turns: Set<Turn>) -> Model {
+  Run { scenario, steps, .. } = run
   first = Version { number: 1, terms: scenario.first_terms }
   var model = Model {
     party,
@@ -265,102 +242,16 @@ fn check_nothing_undone(models: [Model], edit turns: Set<Turn>) {
   }
 }
 
-fn naming(scenario: Scenario, version: Version) -> Text {
-  Terms { custodian, from, until } = version.terms
-  "version {version.number} ({scenario.museums[custodian].name}, {from} to {until})"
-}
+// Checks each honest museum against a model, and returns the models as the run leaves them.
+pub fn check_museums(run: Run, edit turns: Set<Turn>) -> List<Model> {
+  var models = List<Model>()
+  for party in run.honest_museums() { models.push(replay(run, party, edit turns)) }
 
-fn report_line(scenario: Scenario, name: Str, tick: Int, word: Word) -> Text? {
-  if word is :restates(version, held) {
-    return "{name} restated version {held} as version {version.number} at tick {tick}.\n"
-  }
-
-  :declines(decline) = word else return none
-  reason = wording(scenario, decline.broken)
-  "{name} declined {naming(scenario, decline.version)} at tick {tick}: {reason}.\n"
-}
-
-fn check_printed_remarks(scenario: Scenario, steps: [Step], report: Str) {
-  var section = ""
-  for step in steps {
-    :museum(party) = step.event.node else continue
-    for word in words_to(step, (party + 1) % scenario.museums.size) {
-      section.add(report_line(scenario, scenario.museums[party].name, step.event.at, word) else "")
-    }
-  }
-
-  printed =
-    report.split_text("\n\n").filter(it => it.contains(" declined ") or it.contains(" restated "))
-  expect printed.map(it => "{it}\n") == [section].filter(it => not it.is_empty())
-}
-
-// A line that chose a number is reported just if it was skipped, once and with the right reason.
-fn check_printed_skips(name: Str, model: Model, report: Str) {
-  for (cue, reason) in model.skips {
-    opening = "{name} couldn't carry out line {cue.line} at tick {cue.at}: "
-    printed = report.lines().filter_map(line => line.strip_prefix(opening))
-    expect printed.join("\n") == if reason is some(it) { "{it}." } else { "" }
-  }
-}
-
-// Each proposal went through under its first number, or the report says what became of it. The
-// report says nothing else about proposals.
-fn check_printed_proposals(
-  scenario: Scenario,
-  models: [Model],
-  final: Version?,
-  report: Str,
-  edit turns: Set<Turn>,
-) {
-  held = models.flat_map(model => model.ever_held)
-  var section = ""
-  for it in models.flat_map(model => model.proposals).sorted_by(it => (it.cue.at, it.cue.line)) {
-    first = it.tries[0]
-    passed = it.tries.filter(version => held.has(version) or version == final)
-    declined = it.tries.filter(version => report.contains(" declined {naming(scenario, version)} "))
-    opening = "{scenario.name_of(it.cue.actor)}'s proposal of {naming(scenario, first)}"
-    if not passed.has(first) {
-      if passed.map(version => version.number).min() is some(lowest) {
-        section.add("{opening} went through as version {lowest}.\n")
-        turns.add(:renumbered_a_proposal)
-      } else if declined.is_empty() {
-        section.add("{opening} never went through.\n")
-        turns.add(:lost_a_proposal)
-      }
-    }
-
-    if not declined.is_empty() and not declined.has(first) { turns.add(:had_a_later_try_declined) }
-    if not declined.is_empty() and not passed.is_empty() {
-      turns.add(:had_a_declined_proposal_go_through)
-    }
-  }
-
-  printed = report.split_text("\n\n").filter(it => it.contains("'s proposal of "))
-  expect printed.map(it => "{it}\n") == [section].filter(it => not it.is_empty())
-}
-
-pub fn check_haggling(
-  scenario: Scenario,
-  steps: [Step],
-  final: Version?,
-  report: Str,
-) -> Set<Turn> {
-  var turns = Set<Turn>(), models = List<Model>()
-  for party, museum in scenario.museums {
-    if museum.is_honest { models.push(replay(scenario, steps, party, edit turns)) }
-  }
-
-  // The audit checks that every honest museum endorsed the final record, so this covers that too.
+  // rules.tests checks that every honest museum endorsed the final record, so this covers that too.
   for model in models {
     expect model.endorsed.all(it => model.broken_by(it.terms) is none)
   }
 
-  for model in models {
-    check_printed_skips(scenario.museums[model.party].name, model, report)
-  }
-
-  if models.size == scenario.museums.size { check_nothing_undone(models, edit turns) }
-  check_printed_remarks(scenario, steps, report)
-  check_printed_proposals(scenario, models, final, report, edit turns)
-  turns
+  if models.size == run.scenario.museums.size { check_nothing_undone(models, edit turns) }
+  models
 }
