@@ -1,5 +1,5 @@
 // Audits whole runs of made-up scenarios. The checks themselves are in src/audit/.
-import ./audit/cases { Case, Reached, Turn }
+import ./audit/cases { Coverage, Reached, rare_cases }
 import ./audit/model { check_museums }
 import ./audit/ordeals { haggle, ordeal }
 import ./audit/printed
@@ -7,96 +7,92 @@ import ./audit/rules { check_rules, has_rivals }
 import ./audit/run { Run, play }
 import ./inventor { invent }
 
-// The scenario has to end with a filing.
-fn audit(text: Str, delays: Int, edit reached: Reached) -> Set<Turn> {
+data Audited { run: Run, reached: Reached }
+
+// Plays a scenario that ends with a filing, and makes every check.
+fn audit(text: Str, delays: Int) -> Audited {
   run = play(text, delays)
+  var reached = audit_amendments(run)
   check_rules(run, edit reached)
   printed.check_docket(run, edit reached)
   printed.check_conclusion(run)
-  audit_amendments(run)
+  Audited { run, reached }
 }
 
 // The part of the audit that holds whether or not the record closes.
-fn audit_amendments(run: Run) -> Set<Turn> {
-  var turns = Set<Turn>()
-  models = check_museums(run, edit turns)
+fn audit_amendments(run: Run) -> Reached {
+  var reached = Reached()
+  models = check_museums(run, edit reached)
   printed.check_skips(run, models)
   printed.check_remarks(run)
-  printed.check_proposals(run, models, edit turns)
-  turns
+  printed.check_proposals(run, models, edit reached)
+  reached
+}
+
+// Audits the scenario of each seed from 0 up. The seed chooses the delays too.
+fn audit_batch(size: Size, scenario_of: fn(Int) -> Text) -> Coverage {
+  var coverage = Coverage()
+  for seed in 0..size {
+    for case in audit(scenario_of(seed), seed).reached { coverage.increment(case) }
+  }
+
+  coverage
 }
 
 test "every rule holds in a random scenario" (story: Int, delays: Int) {
-  var reached = Reached()
-  _ = audit(invent(story), delays, edit reached)
+  _ = audit(invent(story), delays)
 }
 
 test "every rule holds in 2,000 scenarios, in which museums and deputies often have to answer" {
   set_time_limit(120s)
-  var reached = Reached()
-  for seed in 0..2000 { _ = audit(invent(seed), seed, edit reached) }
-  expect reached[:by_museum] >= 200 and reached[:by_deputy_alone] >= 20
+  coverage = audit_batch(2000, invent)
+  expect coverage[:by_museum] >= 200 and coverage[:by_deputy_alone] >= 20
 }
 
 test "every rule holds in a harsh scenario" (story: Int, delays: Int) {
-  var reached = Reached()
-  _ = audit(ordeal(story), delays, edit reached)
+  _ = audit(ordeal(story), delays)
 }
 
 test "every rule holds in 5,000 harsh scenarios, which reach each hard case often" {
   set_time_limit(120s)
-  var reached = Reached()
-  for seed in 0..5000 { _ = audit(ordeal(seed), seed, edit reached) }
-  expect Case.all.filter(case => (reached.get(case) else 0) < 50) == []
+  coverage = audit_batch(5000, seed => ordeal(seed))
+  expect rare_cases(coverage, [:disputes], least: 50) == []
 }
 
 test "every rule holds in 300 harsh scenarios with 6 to 20 museums" {
   set_time_limit(120s)
-  var reached = Reached()
-  for seed in 0..300 { _ = audit(ordeal(seed, 6, 20), seed, edit reached) }
-  expect reached[:by_museum] >= 100 and reached[:by_deputy_alone] >= 10
+  coverage = audit_batch(300, seed => ordeal(seed, 6, 20))
+  expect coverage[:by_museum] >= 100 and coverage[:by_deputy_alone] >= 10
 }
 
 test "every rule holds in a scenario with conditions" (story: Int, delays: Int) {
-  var reached = Reached()
-  _ = audit(haggle(story, most_museums: 8), delays, edit reached)
+  _ = audit(haggle(story, most_museums: 8), delays)
 }
 
-test "every rule holds in 4,000 scenarios with conditions, which reach each hard turn often" {
+test "every rule holds in 4,000 scenarios with conditions, which reach each hard case often" {
   set_time_limit(120s)
-  var reached = Reached(), turns = Map<Turn, Int>()
-  for seed in 0..4000 {
-    for turn in audit(haggle(seed), seed, edit reached) { turns.increment(turn) }
-  }
-
-  expect Turn.all.filter(turn => not turn.is_a_choice() and (turns.get(turn) else 0) < 20) == []
+  coverage = audit_batch(4000, seed => haggle(seed))
+  expect rare_cases(coverage, [:amendments], least: 20) == []
 }
 
 test "every rule holds in a scenario with chosen numbers" (story: Int, delays: Int) {
-  var reached = Reached()
-  _ = audit(haggle(story, most_museums: 8, chooses_numbers: true), delays, edit reached)
+  _ = audit(haggle(story, most_museums: 8, chooses_numbers: true), delays)
 }
 
-test "every rule holds in 4,000 scenarios with chosen numbers, which reach each hard turn often" {
+test "every rule holds in 4,000 scenarios with chosen numbers, which reach each hard case often" {
   set_time_limit(120s)
-  var reached = Reached(), turns = Map<Turn, Int>()
-  for seed in 0..4000 {
-    text = haggle(seed, chooses_numbers: true)
-    for turn in audit(text, seed, edit reached) { turns.increment(turn) }
-  }
-
-  expect Turn.all.filter(turn => (turns.get(turn) else 0) < 20) == []
+  coverage = audit_batch(4000, seed => haggle(seed, chooses_numbers: true))
+  expect rare_cases(coverage, [:amendments, :chosen_numbers], least: 20) == []
 }
 
 test "every rule holds in 1,000 scenarios that often close on a version that nobody honest held" {
   set_time_limit(120s)
-  var reached = Reached(), unheld = 0
+  var unheld = 0
   for seed in 0..1000 {
     var text = haggle(seed, chooses_numbers: true)
     text.add("\nmuseum Hoarder dishonest\nat {seed % 10} Hoarder withholds\n")
     for at in 10..60 by 5 { text.add("at {at} Hoarder files\n") }
-    _ = audit(text, seed, edit reached)
-    run = play(text, seed)
+    run = audit(text, seed).run
     if run.final is some(final) and run.holdings.all((_, held) => held.number < final.number) {
       unheld += 1
     }

@@ -5,7 +5,7 @@ import ../protocol { Decline, Message }
 import ../record { Party, Terms, Version }
 import ../scenario { Cue, Scenario }
 import ../step { Step }
-import ./cases { Turn }
+import ./cases { Reached }
 import ./run { Run }
 import ./wording { reason_for }
 
@@ -89,27 +89,27 @@ fn Model.propose(edit self, terms: Terms) -> Version? {
 }
 
 // Returns the reason, if it doesn't propose this version.
-fn Model.choose(edit self, scenario: Scenario, version: Version, edit turns: Set<Turn>) -> Text? {
+fn Model.choose(edit self, scenario: Scenario, version: Version, edit reached: Reached) -> Text? {
   if @knows_of_dispute { return "the record has gone to the referee" }
   if @is_refusing { return "it has stopped endorsing" }
 
   number = version.number
   out_of_date = "version {number} is out of date"
-  if version == @held { turns.add(:chose_a_held_version) }
+  if version == @held { reached.add(:chose_a_held_version) }
   if number <= @held.number or @endorsed.any(it => it.number > number) { return out_of_date }
   if @declined.any(it => it.number > number) {
-    turns.add(:chose_below_a_decline)
+    reached.add(:chose_below_a_decline)
     return out_of_date
   }
 
   if @broken_by(version.terms) is some(broken) { return reason_for(scenario, broken) }
   if @endorsed.any(it => it.number == number and it != version) {
-    turns.add(:chose_an_endorsed_number_for_other_terms)
+    reached.add(:chose_an_endorsed_number_for_other_terms)
     return out_of_date
   }
 
-  if @endorsed.has(version) { turns.add(:chose_an_endorsed_version) }
-  if @declined.any(it => it.number == number) { turns.add(:chose_a_declined_number) }
+  if @endorsed.has(version) { reached.add(:chose_an_endorsed_version) }
+  if @declined.any(it => it.number == number) { reached.add(:chose_a_declined_number) }
   @endorse(version, :proposes(version))
   none
 }
@@ -119,12 +119,12 @@ fn Model.consider(
   from: Party,
   version: Version,
   is_restated: Bool,
-  edit turns: Set<Turn>,
+  edit reached: Reached,
 ) {
   @count(from, version)
   broken = @broken_by(version.terms)
   if @is_silent() {
-    if broken is not none { turns.add(:kept_silent) }
+    if broken is not none { reached.add(:kept_silent) }
     return
   }
 
@@ -142,8 +142,8 @@ fn Model.consider(
       }
     }
 
-    if broken is not none { turns.add(:declined_and_tried_again) }
-    if from < @party { turns.add(:tried_again_against_earlier_restater) }
+    if broken is not none { reached.add(:declined_and_tried_again) }
+    if from < @party { reached.add(:tried_again_against_earlier_restater) }
   } else if broken is none and version.number > last.number {
     @endorse(version, :endorses(version))
   }
@@ -154,18 +154,18 @@ fn Model.must_restate(self) -> Bool {
   not @is_silent() and not awaited.is_empty() and awaited.all(it => @heard_declined.has(it))
 }
 
-fn Model.follow(edit self, scenario: Scenario, step: Step, is_online: Bool, edit turns: Set<Turn>) {
+fn Model.follow(edit self, scenario: Scenario, step: Step, is_online: Bool, edit reached: Reached) {
   match step.event.cause {
     :cue(cue) if cue.action is :decide(:propose_version(version)) => {
       reason: Text? = if is_online {
-        @choose(scenario, version, edit turns)
+        @choose(scenario, version, edit reached)
       } else {
         "it's offline"
       }
 
       @skips.push((cue, reason))
       if reason is none and @proposals.any(it => it.tries.has(version)) {
-        turns.add(:chose_its_last_proposal)
+        reached.add(:chose_its_last_proposal)
       } else if reason is none {
         @proposals.push(ModelProposal { cue, tries: [version] })
       }
@@ -177,8 +177,8 @@ fn Model.follow(edit self, scenario: Scenario, step: Step, is_online: Bool, edit
 
       if cue.action is :decide(:refuse) { @is_refusing = true }
     }
-    :delivery(_, :proposal(it)) => @consider(it.party, it.version, false, edit turns)
-    :delivery(_, :restatement(it, _)) => @consider(it.party, it.version, true, edit turns)
+    :delivery(_, :proposal(it)) => @consider(it.party, it.version, false, edit reached)
+    :delivery(_, :restatement(it, _)) => @consider(it.party, it.version, true, edit reached)
     :delivery(_, :endorsement(it)) => @count(it.party, it.version)
     :delivery(_, :decline(it)) => @heard_declined.push(it.version)
     :delivery(:referee, _) => @knows_of_dispute = true
@@ -190,10 +190,10 @@ fn Model.follow(edit self, scenario: Scenario, step: Step, is_online: Bool, edit
     version = @next(@held.terms)
     @endorse(version, :restates(version, @held.number))
     if step.event.cause is not :delivery(_, :decline(_)) {
-      turns.add(:restated_with_no_decline_in_the_mail)
+      reached.add(:restated_with_no_decline_in_the_mail)
     }
 
-    if @must_restate() { turns.add(:restated_twice_at_once) }
+    if @must_restate() { reached.add(:restated_twice_at_once) }
   }
 }
 
@@ -202,7 +202,7 @@ pub fn words_to(step: Step, party: Party) -> List<Word> {
 }
 
 // In each step, the museum tells every other one just what the model does.
-fn replay(run: Run, party: Party, edit turns: Set<Turn>) -> Model {
+fn replay(run: Run, party: Party, edit reached: Reached) -> Model {
   Run { scenario, steps, .. } = run
   first = Version { number: 1, terms: scenario.first_terms }
   var model = Model {
@@ -221,7 +221,7 @@ fn replay(run: Run, party: Party, edit turns: Set<Turn>) -> Model {
     }
 
     before = model.said.size
-    model.follow(scenario, step, is_online, edit turns)
+    model.follow(scenario, step, is_online, edit reached)
     for other in 0..model.museums {
       if other != party { expect words_to(step, other) == model.said[before..] }
     }
@@ -231,27 +231,27 @@ fn replay(run: Run, party: Party, edit turns: Set<Turn>) -> Model {
 }
 
 // A version is agreed if everyone endorsed it, whether or not anyone saw that.
-fn check_nothing_undone(models: [Model], edit turns: Set<Turn>) {
+fn check_nothing_undone(models: [Model], edit reached: Reached) {
   agreed = models[0].endorsed.filter(it => models.all(model => model.endorsed.has(it)))
   for word in models.flat_map(model => model.said) {
     if word is :restates(version, _) and agreed.has(version) {
       below = agreed.filter(it => it.number < version.number).max_by(it => it.number)
       expect below?.terms == version.terms
-      if version.terms != agreed[0].terms { turns.add(:agreed_to_restate_a_change) }
+      if version.terms != agreed[0].terms { reached.add(:agreed_to_restate_a_change) }
     }
   }
 }
 
 // Checks each honest museum against a model, and returns the models as the run leaves them.
-pub fn check_museums(run: Run, edit turns: Set<Turn>) -> List<Model> {
+pub fn check_museums(run: Run, edit reached: Reached) -> List<Model> {
   var models = List<Model>()
-  for party in run.honest_museums() { models.push(replay(run, party, edit turns)) }
+  for party in run.honest_museums() { models.push(replay(run, party, edit reached)) }
 
   // rules.tests checks that every honest museum endorsed the final record, so this covers that too.
   for model in models {
     expect model.endorsed.all(it => model.broken_by(it.terms) is none)
   }
 
-  if models.size == run.scenario.museums.size { check_nothing_undone(models, edit turns) }
+  if models.size == run.scenario.museums.size { check_nothing_undone(models, edit reached) }
   models
 }

@@ -2,7 +2,7 @@
 import ../endorsements { Certificate }
 import ../protocol { Node }
 import ../scenario { Scenario }
-import ./cases { Reached, Turn }
+import ./cases { Reached }
 import ./model { Model, Word, words_to }
 import ./run { Run, bears_endorsement }
 import ./wording { custody, naming, reason_for }
@@ -47,7 +47,7 @@ pub fn check_remarks(run: Run) {
 
 // Each proposal went through under its first number, or the report says what became of it. The
 // report says nothing else about proposals.
-pub fn check_proposals(run: Run, models: [Model], edit turns: Set<Turn>) {
+pub fn check_proposals(run: Run, models: [Model], edit reached: Reached) {
   Run { scenario, final, report, .. } = run
   held = models.flat_map(model => model.ever_held)
   var section = ""
@@ -59,16 +59,19 @@ pub fn check_proposals(run: Run, models: [Model], edit turns: Set<Turn>) {
     if not passed.has(first) {
       if passed.map(version => version.number).min() is some(lowest) {
         section.add("{opening} went through as version {lowest}.\n")
-        turns.add(:renumbered_a_proposal)
+        reached.add(:renumbered_a_proposal)
       } else if declined.is_empty() {
         section.add("{opening} never went through.\n")
-        turns.add(:lost_a_proposal)
+        reached.add(:lost_a_proposal)
       }
     }
 
-    if not declined.is_empty() and not declined.has(first) { turns.add(:had_a_later_try_declined) }
+    if not declined.is_empty() and not declined.has(first) {
+      reached.add(:had_a_later_try_declined)
+    }
+
     if not declined.is_empty() and not passed.is_empty() {
-      turns.add(:had_a_declined_proposal_go_through)
+      reached.add(:had_a_declined_proposal_go_through)
     }
   }
 
@@ -123,7 +126,7 @@ pub fn check_docket(run: Run, edit reached: Reached) {
     if run.is_valid(filed) {
       standing = max(standing else version.number, version.number)
     } else if version == final and at < deadline {
-      reached.increment(:final_version_once_refused_as_incomplete)
+      reached.add(:final_version_once_refused_as_incomplete)
     }
   }
 

@@ -28,7 +28,7 @@ fn check_endorsements(run: Run, final: Version, edit reached: Reached) {
   }
 
   if has_rivals(by_anyone_honest.intersection(offers(run))) {
-    reached.increment(:rivals_split_honest_museums)
+    reached.add(:rivals_split_honest_museums)
   }
 }
 
@@ -86,11 +86,11 @@ fn check_no_rollback(run: Run, party: Party, final: Version, edit reached: Reach
     expect final == held or final.number > held.number
 
     if held.number <= first.number { continue }
-    reached.increment(if first_able == 0 { :by_museum } else { :by_deputy_alone })
-    if first_able > 1 { reached.increment(:by_later_deputy_alone) }
-    if slacks.all(slack => slack is none | some(0)) { reached.increment(:with_no_tick_to_spare) }
+    reached.add(if first_able == 0 { :by_museum } else { :by_deputy_alone })
+    if first_able > 1 { reached.add(:by_later_deputy_alone) }
+    if slacks.all(slack => slack is none | some(0)) { reached.add(:with_no_tick_to_spare) }
     if run.scenario.links.any((_, delay) => delay.least >= run.scenario.period) {
-      reached.increment(:despite_slow_link)
+      reached.add(:despite_slow_link)
     }
   }
 }
@@ -107,7 +107,7 @@ fn check_giving_up(run: Run, party: Party, edit reached: Reached) {
     else return
   if own.first_where(step => step.event.cause is :alarm and not step.sent.is_empty()) is some(it) {
     expect it.event.at == due
-    reached.increment(:gave_up_waiting)
+    reached.add(:gave_up_waiting)
   }
 
   if run.endorsed_by(party).all(version => version.number <= run.holdings[party].number) { return }
