@@ -95,7 +95,7 @@ test "agreeing on a version drops the tallies that it makes useless, and keeps t
   expect museum.latest() == version(3) and museum.tallies.keys() == [4]
 }
 
-test "patience runs from the most recent endorsement, and not from one that was declined" {
+test "patience runs from the most recent endorsement, and not from a rival that was passed over" {
   var museum = new_museum()
   _ = museum.gets_proposal(0, version(2), at: 5)
   _ = museum.gets_proposal(0, version(3), at: 8)
