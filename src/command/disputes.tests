@@ -1,6 +1,8 @@
 // What the command prints of filings, challenges and the final record.
 import server/scenarios
-import ../main { one_and_a_cheat, play, play_traced, printed, two_museums }
+import ../main {
+  complaint, one_and_a_cheat, play, play_traced, printed, two_and_a_cheat, two_museums,
+}
 
 with scenarios
 
@@ -139,4 +141,39 @@ test "a withheld version wins, and nobody is said to have missed the deadline" {
     The record closed at tick 32.
     Final record: version 5 (Cairo, 2027-05-01 to 2027-05-31)
     """)
+}
+
+test "a forgery opens nothing, and a challenge on the deadline leaves its version behind" {
+  script = """
+    period 10
+    link Oslo referee 8 8
+    at 0 Oslo proposes Lima 2027-07-01 2027-09-30
+    at 5 Lima goes offline
+    at 8 Cairo forges version 2 Cairo 2027-07-01 2027-09-30
+    at 10 Cairo files version 1
+    """
+
+  expect play(two_and_a_cheat + script) == printed("""
+    Loan of The Blue Heron, shared by Oslo, Lima, Cairo (dishonest)
+
+    Tick  Filed by  Version  Custody                          Ruling
+      10  Cairo           2  Cairo, 2027-07-01 to 2027-09-30  refused: lacks Oslo's endorsement
+      12  Cairo           1  Oslo, 2027-03-01 to 2027-06-28   opens the dispute
+      22  Oslo            2  Lima, 2027-07-01 to 2027-09-30   refused: too late
+
+    The record closed at tick 22.
+    Final record: version 1 (Oslo, 2027-03-01 to 2027-06-28)
+    Oslo holds version 2, which didn't reach the referee in time.
+    Lima holds version 2, which didn't reach the referee in time.
+    """)
+}
+
+test "a deputy can't be told to file" {
+  script = """
+    deputy Notary for Lima
+    at 5 Notary files
+    """
+
+  expect play(two_museums + script)
+    == complaint("line 7: a deputy only 'goes offline' or 'comes online'")
 }

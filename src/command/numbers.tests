@@ -162,3 +162,47 @@ test "a museum can't choose one number for two different versions" {
     Lima holds version 10 (Lima, 2027-04-01 to 2027-04-30)
     """)
 }
+
+test "a broken condition is given before a number that was endorsed with other terms" {
+  script = """
+    condition Oslo days 120
+    at 0 Oslo proposes version 10 Lima 2027-07-01 2027-09-30
+    at 1 Oslo proposes version 10 Oslo 2027-10-01 2027-12-31
+    at 1 Oslo proposes version 10 Oslo 2027-07-01 2027-12-31
+    """
+
+  expect play(two_museums + script) == printed("""
+    Loan of The Blue Heron, shared by Oslo, Lima
+
+    Oslo couldn't carry out line 8 at tick 1: version 10 is out of date.
+    Oslo couldn't carry out line 9 at tick 1: over its 120-day limit.
+
+    No dispute was opened, so the record is still open.
+    Oslo holds version 10 (Lima, 2027-07-01 to 2027-09-30)
+    Lima holds version 10 (Lima, 2027-07-01 to 2027-09-30)
+    """)
+}
+
+test "after the largest number nobody can propose, and a dispute is given as the reason first" {
+  script = """
+    at 0 Oslo proposes version 9223372036854775807 Lima 2027-07-01 2027-09-30
+    at 10 Lima proposes Oslo 2027-10-01 2027-12-31
+    at 10 Cairo proposes Oslo 2027-10-01 2027-12-31
+    at 20 Lima files
+    at 21 Lima proposes Oslo 2027-10-01 2027-12-31
+    """
+
+  expect play(two_and_a_cheat + script) == printed("""
+    Loan of The Blue Heron, shared by Oslo, Lima, Cairo (dishonest)
+
+    Lima couldn't carry out line 8 at tick 10: the version numbers have run out.
+    Cairo couldn't carry out line 9 at tick 10: the version numbers have run out.
+    Lima couldn't carry out line 11 at tick 21: the record has gone to the referee.
+
+    Tick  Filed by              Version  Custody                         Ruling
+      22  Lima      9223372036854775807  Lima, 2027-07-01 to 2027-09-30  opens the dispute
+
+    The record closed at tick 42.
+    Final record: version 9223372036854775807 (Lima, 2027-07-01 to 2027-09-30)
+    """)
+}

@@ -1,6 +1,6 @@
 // What the command prints of proposals that were lost, or went through under another number.
 import server/scenarios
-import ../main { play, printed, three_museums, two_and_a_cheat, two_museums }
+import ../main { one_and_a_cheat, play, printed, three_museums, two_and_a_cheat, two_museums }
 
 with scenarios
 
@@ -138,5 +138,51 @@ test "a proposal that the record closes on, one sent again and a cheat's add no 
 
     The record closed at tick 48.
     Final record: version 2 (Lima, 2027-07-01 to 2027-09-30)
+    """)
+}
+
+test "choosing a version that the museum has just restated makes a proposal" {
+  script = """
+    condition Lima days 120
+    at 0 Cairo goes offline
+    at 0 Oslo proposes Oslo 2027-07-01 2027-12-31
+    at 5 Oslo proposes version 3 Oslo 2027-03-01 2027-06-28
+    """
+
+  expect play(three_museums + script) == printed("""
+    Loan of The Blue Heron, shared by Oslo, Lima, Cairo
+
+    Lima declined version 2 (Oslo, 2027-07-01 to 2027-12-31) at tick 2: over its 120-day limit.
+    Oslo restated version 1 as version 3 at tick 4.
+
+    Oslo's proposal of version 3 (Oslo, 2027-03-01 to 2027-06-28) never went through.
+
+    Tick  Filed by  Version  Custody                         Ruling
+      27  Oslo            1  Oslo, 2027-03-01 to 2027-06-28  opens the dispute
+      28  Lima            1  Oslo, 2027-03-01 to 2027-06-28  refused: not newer than version 1
+
+    The record closed at tick 47.
+    Final record: version 1 (Oslo, 2027-03-01 to 2027-06-28)
+    """)
+}
+
+// Cairo has endorsed the restatement in advance, so one letter takes Oslo to version 2 and on to 4.
+test "a proposal that was only held in the middle of a step has gone through" {
+  script = """
+    at 0 Cairo offers version 4 Cairo 2027-07-01 2027-09-30 to Cairo
+    at 1 Oslo proposes Cairo 2027-07-01 2027-09-30
+    at 2 Oslo proposes Oslo 2027-10-01 2027-12-31
+    at 3 Cairo offers version 3 Oslo 2027-10-01 2027-12-31 to Cairo
+    at 3 Cairo declines version 3
+    """
+
+  expect play(one_and_a_cheat + script) == printed("""
+    Loan of The Blue Heron, shared by Oslo, Cairo (dishonest)
+
+    Cairo declined version 3 (Oslo, 2027-10-01 to 2027-12-31) at tick 3: no reason given.
+    Oslo restated version 2 as version 4 at tick 5.
+
+    No dispute was opened, so the record is still open.
+    Oslo holds version 4 (Cairo, 2027-07-01 to 2027-09-30)
     """)
 }

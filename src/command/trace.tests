@@ -173,3 +173,39 @@ test "a museum that drops out within a tick reads no mail until it stays" {
     Lima holds version 3 (Oslo, 2027-10-01 to 2027-12-31)
     """)
 }
+
+test "a deputy is briefed and hears each notice, and an offline museum hears none" {
+  script = """
+    deputy Notary for Lima
+    period 10
+    patience 8
+    at 0 Oslo proposes Lima 2027-07-01 2027-09-30
+    at 3 Oslo goes offline
+    at 5 Lima proposes Oslo 2027-10-01 2027-12-31
+    """
+
+  expect play_traced(two_museums + script) == printed("""
+       0  Oslo proposes version 2 (Lima, 2027-07-01 to 2027-09-30)
+       2  Lima gets Oslo's proposal of version 2, endorses it, briefs Notary, now holds version 2
+       3  Oslo goes offline
+       4  Notary gets version 2 from Lima
+       5  Lima proposes version 3 (Oslo, 2027-10-01 to 2027-12-31)
+      13  Lima gives up waiting, files version 2
+      15  referee gets version 2 from Lima, announces that version 2 stands
+      17  Lima hears that version 2 stands
+      17  Notary hears that version 2 stands
+      25  referee closes the record on version 2
+      27  Lima hears that the record closed on version 2
+      27  Notary hears that the record closed on version 2
+
+    Loan of The Blue Heron, shared by Oslo, Lima
+
+    Lima's proposal of version 3 (Oslo, 2027-10-01 to 2027-12-31) never went through.
+
+    Tick  Filed by  Version  Custody                         Ruling
+      15  Lima            2  Lima, 2027-07-01 to 2027-09-30  opens the dispute
+
+    The record closed at tick 25.
+    Final record: version 2 (Lima, 2027-07-01 to 2027-09-30)
+    """)
+}
